@@ -1,0 +1,39 @@
+// The controller format: what one controller's registers hold, and what they mean for its lines.
+
+// A controller has one input line for each bit of its mask word.
+pub const line_count = 32
+
+pub type ControllerId = Int
+pub type Line = Int where 0 <= it < line_count
+
+// This is wider than a vector base, so that adding a line to one never wraps.
+pub type Vector = Int
+
+// One input line of one controller.
+pub data Input { controller: ControllerId, line: Line }
+
+Input is Shown {
+  fn text(self) -> Text { "{@controller}:{@line}" }
+}
+
+pub data Snapshot {
+  // The parent and the parent's line that this controller's output feeds. It's none for the
+  // controller that the processor sees.
+  parent: Input?,
+  // If bit n is set, line n is blocked. Bit 0 is the least significant.
+  mask: u32,
+  // The vector of line 0.
+  vector_base: u32,
+}
+
+pub fn Snapshot.masks(self, line: Line) -> Bool {
+  claim result == ((@mask >> line) % 2 == 1)
+
+  (@mask & (u32(1) << line)) != 0
+}
+
+pub fn Snapshot.vector(self, line: Line) -> Vector {
+  claim result == @vector_base + line
+
+  Int(@vector_base) + line
+}
