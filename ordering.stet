@@ -1,0 +1,116 @@
+// Puts controllers in an order that has every parent before its children, or else finds the loop
+// that makes that impossible.
+
+import ./registers { ControllerId, Snapshot }
+
+// Each controller feeds the next, and the last feeds the first.
+pub data Loop { controllers: List<ControllerId> }
+
+// A parent that has no snapshot just ends its chain, so that it can't hide a loop elsewhere. Each
+// controller is visited once, however deep the chains are.
+pub fn parents_first(snapshots: Map<ControllerId, Snapshot>) -> List<ControllerId> fails Loop {
+  claim if fails found { is_loop(snapshots, found.controllers) }
+  claim if succeeds { is_parents_first(snapshots, result) }
+  claim if succeeds {
+    every id: ControllerId { result.has(id) == snapshots.has(id) }
+  }
+
+  var order = List<ControllerId>(), unvisited = Set.of(snapshots.keys())
+  for start, _ in snapshots {
+    invariant is_parents_first(snapshots, order)
+    invariant every id: ControllerId { snapshots.has(id) == (order.has(id) or unvisited.has(id)) }
+    invariant every id in unvisited { _rest.has(id) }
+
+    // Climb until the chain ends, or reaches a controller that has been visited.
+    var chain = List<ControllerId>(), next: ControllerId? = start
+    while next is some(id) and unvisited.has(id) {
+      decreases unvisited.size
+      invariant is_chain(snapshots, chain)
+      invariant if chain.is_empty() {
+        next == start
+      } else {
+        next == parent_of(snapshots, chain[chain.size - 1]) and not unvisited.has(start)
+      }
+
+      invariant every other: ControllerId {
+        snapshots.has(other) == (order.has(other) or chain.has(other) or unvisited.has(other))
+      }
+
+      _ = unvisited.swap_remove(id)
+      chain.push(id)
+      next = snapshots[id].parent?.controller
+    }
+
+    if next is some(id) and chain.find(id) is some(at) { fail Loop { controllers: chain[at..] } }
+    order.append(chain.reversed())
+  }
+
+  order
+}
+
+pub spec fn parent_of(snapshots: Map<ControllerId, Snapshot>, id: ControllerId) -> ControllerId? {
+  if snapshots.get(id) is some(snapshot) { snapshot.parent?.controller } else { none }
+}
+
+// Each controller feeds the next.
+pub spec fn is_chain(snapshots: Map<ControllerId, Snapshot>, ids: [ControllerId]) -> Bool {
+  every i in 1..ids.size { parent_of(snapshots, ids[i - 1]) == ids[i] }
+}
+
+pub spec fn is_loop(snapshots: Map<ControllerId, Snapshot>, ids: [ControllerId]) -> Bool {
+  ids.size > 0 and is_chain(snapshots, ids) and parent_of(snapshots, ids[ids.size - 1]) == ids[0]
+}
+
+pub spec fn is_parents_first(
+  snapshots: Map<ControllerId, Snapshot>,
+  order: [ControllerId],
+) -> Bool {
+  every i, id in order {
+    if parent_of(snapshots, id) is some(parent) and snapshots.has(parent) { order[..i].has(parent) }
+  }
+}
+
+// A controller's place in an order. It falls at each step toward the processor.
+pub spec fn rank(order: [ControllerId], id: ControllerId) -> Int { order.find(id) else order.size }
+
+pub proof fn parent_ranks_lower(
+  snapshots: Map<ControllerId, Snapshot>,
+  order: [ControllerId],
+  child: ControllerId,
+) {
+  require is_parents_first(snapshots, order), order.has(child)
+  claim if parent_of(snapshots, child) is some(parent) and snapshots.has(parent) {
+    0 <= rank(order, parent) < rank(order, child)
+  }
+}
+
+// Ranks fall all the way along a chain, so it can't come back to where it started.
+pub proof fn order_rules_out_loop(
+  snapshots: Map<ControllerId, Snapshot>,
+  order: [ControllerId],
+  ids: [ControllerId],
+) {
+  require is_parents_first(snapshots, order), every id, _ in snapshots { order.has(id) }
+  claim not is_loop(snapshots, ids)
+
+  if is_loop(snapshots, ids) {
+    ranks_fall(snapshots, order, ids, ids.size - 1)
+    parent_ranks_lower(snapshots, order, ids[ids.size - 1])
+  }
+}
+
+proof fn ranks_fall(
+  snapshots: Map<ControllerId, Snapshot>,
+  order: [ControllerId],
+  ids: [ControllerId],
+  at: Int,
+) {
+  require is_parents_first(snapshots, order), every id, _ in snapshots { order.has(id) }
+  require is_chain(snapshots, ids), 0 <= at < ids.size, snapshots.has(ids[at])
+  claim rank(order, ids[at]) <= rank(order, ids[0])
+
+  if at > 0 {
+    ranks_fall(snapshots, order, ids, at - 1)
+    parent_ranks_lower(snapshots, order, ids[at - 1])
+  }
+}
