@@ -9,7 +9,7 @@ must terminate
 
 import ./ordering
 import ./registers
-import ./wiring { Wiring }
+import ./wiring { Wiring, is_masked, is_path }
 
 pub type ControllerId = registers.ControllerId
 pub type Line = registers.Line
@@ -17,6 +17,33 @@ pub type Vector = registers.Vector
 pub type Input = registers.Input
 pub type Snapshot = registers.Snapshot
 pub type Problem = wiring.Problem
+
+pub type Outcome =
+  // It reaches the processor, with this vector.
+  | delivered(Vector)
+  // It has no vector. This is the first line on its path whose mask bit is set.
+  | masked(Input)
+
+Outcome is Shown {
+  fn text(self) -> Text {
+    match self {
+      :delivered(vector) => "vector 0x{vector.hex(2)}"
+      :masked(at) => "masked by controller {at.controller} at line {at.line}"
+    }
+  }
+}
+
+pub data Route {
+  source: Input,
+  // The source, and then each parent's line, up to the controller that the processor sees. It goes
+  // all the way even if the source is masked.
+  path: List<Input>,
+  outcome: Outcome,
+}
+
+Route is Shown {
+  fn text(self) -> Text { "{@path.map(hop => "{hop}").join(" -> ")}, {@outcome}" }
+}
 
 // The controllers as they were when their snapshots were fetched.
 pub type Tree { wiring: Wiring }
@@ -62,4 +89,59 @@ fn fetch_all<E>(
   }
 
   snapshots
+}
+
+// Returns every line that no controller feeds, in the order of the listed ids, and then by line.
+pub fn Tree.sources(self) -> List<Input> {
+  claim every input: Input { result.has(input) == @wiring.is_source(input) }
+  claim result.all_distinct(input => input)
+
+  @wiring.sources()
+}
+
+// Returns the route of each of the sources, in their order.
+pub fn Tree.routes(self) -> List<Route> {
+  claim if @sources() returns sources {
+    result.size == sources.size
+      and every i, route in result { route.source == sources[i] and @is_right(route) }
+  }
+
+  @sources().map(source => @trace(source))
+}
+
+// Returns none if the line isn't a source: either a child feeds it, or its controller wasn't
+// listed.
+pub fn Tree.route(self, source: Input) -> Route? {
+  claim (result is not none) == @wiring.is_source(source)
+  claim if result is some(route) { route.source == source and @is_right(route) }
+
+  if @wiring.is_source(source) { @trace(source) } else { none }
+}
+
+fn Tree.trace(self, source: Input) -> Route {
+  require @wiring.is_source(source)
+  claim result.source == source and @is_right(result)
+
+  path = @wiring.path(source)
+  outcome: Outcome = match path.find_where(
+    hop => @wiring.snapshots[hop.controller].masks(hop.line)
+  ) {
+    some(at) => :masked(path[at])
+    none => :delivered(@wiring.snapshots[source.controller].vector(source.line))
+  }
+
+  Route { source, path, outcome }
+}
+
+// What the package promises of a route.
+pub spec fn Tree.is_right(self, route: Route) -> Bool {
+  snapshots = @wiring.snapshots
+  path = route.path
+  own = snapshots.get(route.source.controller) else return false
+  if path.first() != route.source or not is_path(snapshots, path) { return false }
+  first_masked = path.find_where(hop => is_masked(snapshots, hop))
+  match route.outcome {
+    :masked(blocker) => first_masked is some(at) and blocker == path[at]
+    :delivered(vector) => first_masked is none and vector == own.vector_base + route.source.line
+  }
 }

@@ -1,4 +1,4 @@
-import ./helpers { child, root, tree_of }
+import ./helpers { child, input, root, tree_of }
 
 test "a loop is rejected, even beside a sound tree" {
   expect tree_of([(1, child(1, 0))]) fails :parent_loop([1])
@@ -57,4 +57,56 @@ test "a rejection names the controllers" {
   expect "{Problem.parent_loop([2, 3])}" == "the parent chain loops through controllers [2, 3]"
   expect "{Problem.unknown_parent(2, 9)}" == "controller 2 feeds controller 9, which isn't listed"
   expect "{Problem.two_roots(0, 1)}" == "neither controller 0 nor controller 1 has a parent"
+}
+
+// Controller 2 feeds line 5 of controller 1, which feeds line 31 of controller 0.
+fn three_levels(top_mask: u32, middle_mask: u32, bottom_mask: u32) -> Tree {
+  tree_of([
+    (2, child(1, 5, mask: bottom_mask, base: 0x80)),
+    (0, root(mask: top_mask, base: 0x20)),
+    (1, child(0, 31, mask: middle_mask, base: 0x40)),
+  ])
+}
+
+test "a source's vector comes from its own controller" {
+  path: List<Input> = [input(2, 3), input(1, 5), input(0, 31)]
+  expect three_levels(0, 0, 0).route(input(2, 3))
+    == Route { source: input(2, 3), path, outcome: :delivered(0x83) }
+}
+
+test "the mask nearest the source is the one reported, with the whole path" {
+  (tree, blocker) = each(
+    (three_levels(1 << 31, 1 << 5, 1 << 3), input(2, 3)),
+    (three_levels(1 << 31, 1 << 5, 0), input(1, 5)),
+    (three_levels(1 << 31, 0, 0), input(0, 31)),
+  )
+
+  path: List<Input> = [input(2, 3), input(1, 5), input(0, 31)]
+  expect tree.route(input(2, 3)) == Route { source: input(2, 3), path, outcome: :masked(blocker) }
+}
+
+test "masks on other lines don't block a source" {
+  tree = three_levels(~(u32(1) << 31), ~(u32(1) << 5), ~(u32(1) << 3))
+  expect tree.route(input(2, 3))?.outcome == :delivered(0x83)
+}
+
+test "a line that a child feeds isn't a source, and nor is an unlisted controller's" {
+  tree = three_levels(0, 0, 0)
+  expect tree.route(input(1, 5)) is none and tree.route(input(9, 0)) is none
+  expect tree.sources().size == 3 * 32 - 2
+  expect tree.routes().map(route => route.source) == tree.sources()
+  expect tree.sources()[31..33] == [input(2, 31), input(0, 0)]
+}
+
+test "controllers that share a parent's line are blocked together" {
+  tree = tree_of([(0, root(mask: 0b100)), (1, child(0, 2)), (2, child(0, 2))])
+  expect tree.route(input(each(1, 2), 0))?.outcome == :masked(input(0, 2))
+}
+
+test "no controllers give no routes" { expect tree_of([]).routes().is_empty() }
+
+test "a route prints as one line" {
+  routes = three_levels(0, 0, 0b10).routes()
+  expect "{routes[0]}" == "2:0 -> 1:5 -> 0:31, vector 0x80"
+  expect "{routes[1]}" == "2:1 -> 1:5 -> 0:31, masked by controller 2 at line 1"
 }

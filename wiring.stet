@@ -1,7 +1,7 @@
 // A set of snapshots that is known to form one tree, and the paths through it.
 
-import ./ordering { is_loop, is_parents_first, parent_of }
-import ./registers { ControllerId, Input, Snapshot }
+import ./ordering { is_loop, is_parents_first, parent_of, rank }
+import ./registers { ControllerId, Input, Snapshot, line_count }
 
 // Why a set of controllers doesn't form a tree.
 pub type Problem =
@@ -24,7 +24,13 @@ Problem is Shown {
   }
 }
 
-pub type Wiring { pub readonly snapshots: Map<ControllerId, Snapshot>, order: List<ControllerId> }
+pub type Wiring {
+  pub readonly snapshots: Map<ControllerId, Snapshot>,
+  order: List<ControllerId>,
+  // The lines that a child's output feeds.
+  cascade_lines: Set<Input>,
+}
+  claim every input: Input { @cascade_lines.has(input) == is_fed(@snapshots, input) }
   claim is_parents_first(@snapshots, @order)
   claim every id: ControllerId { @order.has(id) == @snapshots.has(id) }
   claim every _, snapshot in @snapshots {
@@ -49,10 +55,11 @@ pub fn Wiring.new(snapshots: Map<ControllerId, Snapshot>) -> Wiring fails Proble
     ordering.order_rules_out_loop(snapshots, order, ids)
   }
 
+  var cascade_lines = Set<Input>()
   for id, snapshot in snapshots {
-    if snapshot.parent is some(link) and not snapshots.has(link.controller) {
-      fail :unknown_parent(id, link.controller)
-    }
+    link = snapshot.parent else continue
+    if not snapshots.has(link.controller) { fail :unknown_parent(id, link.controller) }
+    cascade_lines.add(link)
   }
 
   var root: ControllerId? = none
@@ -67,7 +74,85 @@ pub fn Wiring.new(snapshots: Map<ControllerId, Snapshot>) -> Wiring fails Proble
     root = id
   }
 
-  Wiring { snapshots, order }
+  Wiring { snapshots, order, cascade_lines }
+}
+
+pub fn Wiring.is_source(self, input: Input) -> Bool {
+  claim result == (@snapshots.has(input.controller) and not is_fed(@snapshots, input))
+
+  @snapshots.has(input.controller) and not @cascade_lines.has(input)
+}
+
+pub fn Wiring.sources(self) -> List<Input> {
+  claim every input: Input { result.has(input) == @is_source(input) }
+  claim result.all_distinct(input => input)
+
+  var sources = List<Input>()
+  for controller, _ in @snapshots {
+    invariant sources.all_distinct(input => input)
+    invariant every input: Input {
+      sources.has(input) == (@is_source(input) and not _rest.has(input.controller))
+    }
+
+    spec before = sources
+    for line in 0..line_count {
+      invariant sources.all_distinct(input => input)
+      invariant every input: Input {
+        sources.has(input)
+          == (before.has(input)
+            or (@is_source(input) and input.controller == controller and input.line < line))
+      }
+
+      input = Input { controller, line }
+      if @is_source(input) { sources.push(input) }
+    }
+  }
+
+  sources
+}
+
+// Returns the input, and then each parent's line that it passes through.
+pub fn Wiring.path(self, input: Input) -> List<Input> {
+  require @snapshots.has(input.controller)
+  claim result == @path_from(input)
+
+  var path = List<Input>(), hop = input
+  loop {
+    decreases rank(@order, hop.controller)
+    invariant @snapshots.has(hop.controller)
+    invariant path + @path_from(hop) == @path_from(input)
+
+    proof ordering.parent_ranks_lower(@snapshots, @order, hop.controller)
+    path.push(hop)
+    hop = @snapshots[hop.controller].parent else return path
+  }
+}
+
+pub spec fn Wiring.path_from(self, input: Input) -> [Input] {
+  decreases rank(@order, input.controller)
+  claim result.size > 0 and result[0] == input
+  claim if @snapshots.has(input.controller) { is_path(@snapshots, result) }
+
+  snapshot = @snapshots.get(input.controller) else return [input]
+  link = snapshot.parent else return [input]
+  proof ordering.parent_ranks_lower(@snapshots, @order, input.controller)
+  [input] + @path_from(link)
+}
+
+// Each hop's controller feeds the next hop, and the last is the controller that the processor sees.
+pub spec fn is_path(snapshots: Map<ControllerId, Snapshot>, hops: [Input]) -> Bool {
+  every i, hop in hops {
+    snapshots.get(hop.controller) is some(snapshot) and snapshot.parent == hops.get(i + 1)
+  }
+}
+
+// Whether a line's own bit is set in its controller's mask word.
+pub spec fn is_masked(snapshots: Map<ControllerId, Snapshot>, input: Input) -> Bool {
+  snapshots.get(input.controller) is some(snapshot) and (snapshot.mask >> input.line) % 2 == 1
+}
+
+pub spec fn is_fed(snapshots: Map<ControllerId, Snapshot>, input: Input) -> Bool {
+  any _, snapshot in snapshots { snapshot.parent == input }
 }
 
 // Whether the snapshots really have the problem.
