@@ -19,8 +19,10 @@ pub type Snapshot = registers.Snapshot
 pub type Problem = wiring.Problem
 
 pub type Outcome =
-  // It reaches the processor, with this vector.
+  // It reaches the processor, and no other source does with this vector.
   | delivered(Vector)
+  // It reaches the processor, but shares this vector. The tree's clashes say with which sources.
+  | clashing(Vector)
   // It has no vector. This is the first line on its path whose mask bit is set.
   | masked(Input)
 
@@ -28,6 +30,7 @@ Outcome is Shown {
   fn text(self) -> Text {
     match self {
       :delivered(vector) => "vector 0x{vector.hex(2)}"
+      :clashing(vector) => "vector 0x{vector.hex(2)}, which clashes"
       :masked(at) => "masked by controller {at.controller} at line {at.line}"
     }
   }
@@ -46,7 +49,12 @@ Route is Shown {
 }
 
 // The controllers as they were when their snapshots were fetched.
-pub type Tree { wiring: Wiring }
+pub type Tree {
+  wiring: Wiring,
+  // Each vector that several unmasked sources share, with all of those sources.
+  pub readonly clashes: Map<Vector, List<Input>>,
+}
+  claim lists_clashes(@wiring, @clashes)
 
 // Fetches each listed controller's snapshot, once, and builds their tree. fetch returns none for a
 // controller that it doesn't know, and a failure of its own passes through to the caller.
@@ -66,7 +74,8 @@ pub fn build<E>(ids: [ControllerId], fetch: readonly fn(ControllerId) -> Snapsho
     }
   }
 
-  Tree { wiring: Wiring(fetch_all(ids, fetch)) }
+  checked = Wiring(fetch_all(ids, fetch))
+  Tree { clashes: find_clashes(checked), wiring: checked }
 }
 
 fn fetch_all<E>(
@@ -89,6 +98,32 @@ fn fetch_all<E>(
   }
 
   snapshots
+}
+
+fn find_clashes(checked: Wiring) -> Map<Vector, List<Input>> {
+  claim lists_clashes(checked, result)
+
+  unmasked = checked.unmasked_sources()
+  var groups = unmasked.group_by(source => checked.vector(source))
+  prove every vector, group in groups { group.all_distinct(source => source) }
+  prove every vector, group in groups {
+    every source: Input { group.has(source) == checked.delivers(source, vector) }
+  }
+
+  prove every vector: Vector {
+    every source: Input {
+      if checked.delivers(source, vector) { groups.has(vector) and groups[vector].has(source) }
+    }
+  }
+
+  spec all_groups = groups
+  groups.retain((_, sources) => sources.size > 1)
+  prove every vector, group in groups { group.size > 1 and all_groups.get(vector) == group }
+  prove every vector, group in all_groups {
+    if group.size > 1 { groups.has(vector) }
+  }
+
+  groups
 }
 
 // Returns every line that no controller feeds, in the order of the listed ids, and then by line.
@@ -123,14 +158,16 @@ fn Tree.trace(self, source: Input) -> Route {
   claim result.source == source and @is_right(result)
 
   path = @wiring.path(source)
-  outcome: Outcome = match path.find_where(
-    hop => @wiring.snapshots[hop.controller].masks(hop.line)
-  ) {
-    some(at) => :masked(path[at])
-    none => :delivered(@wiring.snapshots[source.controller].vector(source.line))
+  if path.find_where(hop => @wiring.masks(hop)) is some(at) {
+    return Route { source, outcome: :masked(path[at]), path }
   }
 
-  Route { source, path, outcome }
+  vector = @wiring.vector(source)
+  Route {
+    source,
+    path,
+    outcome: if @clashes.has(vector) { :clashing(vector) } else { :delivered(vector) },
+  }
 }
 
 // What the package promises of a route.
@@ -139,9 +176,33 @@ pub spec fn Tree.is_right(self, route: Route) -> Bool {
   path = route.path
   own = snapshots.get(route.source.controller) else return false
   if path.first() != route.source or not is_path(snapshots, path) { return false }
+  own_vector = own.vector_base + route.source.line
   first_masked = path.find_where(hop => is_masked(snapshots, hop))
   match route.outcome {
     :masked(blocker) => first_masked is some(at) and blocker == path[at]
-    :delivered(vector) => first_masked is none and vector == own.vector_base + route.source.line
+    :delivered(vector) => first_masked is none and vector == own_vector and not @clashes.has(vector)
+    :clashing(vector) => first_masked is none
+      and vector == own_vector
+      and @clashes.get(vector) is some(group)
+      and group.has(route.source)
   }
+}
+
+// Each group is exactly the sources that deliver its vector, and there's a group for just those
+// vectors that two sources deliver.
+spec fn lists_clashes(checked: Wiring, clashes: Map<Vector, List<Input>>) -> Bool {
+  (every vector, group in clashes {
+    group.size > 1
+      and group.all_distinct(source => source)
+      and every source: Input { group.has(source) == checked.delivers(source, vector) }
+  })
+    and every vector: Vector {
+      every a: Input {
+        every b: Input {
+          if a != b and checked.delivers(a, vector) and checked.delivers(b, vector) {
+            clashes.has(vector)
+          }
+        }
+      }
+    }
 }

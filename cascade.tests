@@ -110,3 +110,35 @@ test "a route prints as one line" {
   expect "{routes[0]}" == "2:0 -> 1:5 -> 0:31, vector 0x80"
   expect "{routes[1]}" == "2:1 -> 1:5 -> 0:31, masked by controller 2 at line 1"
 }
+
+test "overlapping bases clash on just the vectors that they share" {
+  tree = tree_of([(0, root(base: 0x20)), (1, child(0, 2, base: 0x3f))])
+  expect tree.clashes.keys() == [0x3f] and tree.clashes[0x3f] == [input(0, 31), input(1, 0)]
+  expect tree.route(input(0, 31))?.outcome == :clashing(0x3f)
+  expect tree.route(input(1, 1))?.outcome == :delivered(0x40)
+  expect "{tree.routes()[31]}" == "1:0 -> 0:2, vector 0x3f, which clashes"
+}
+
+test "a clash names all of its sources" {
+  tree = tree_of([(0, root()), (1, child(0, 2)), (2, child(0, 2))])
+  expect tree.clashes[7] == [input(0, 7), input(1, 7), input(2, 7)]
+  expect tree.clashes[2] == [input(1, 2), input(2, 2)]  // The line that they feed has no vector.
+}
+
+test "a source that is masked at any level can't clash" {
+  (top_mask, middle_mask, bottom_mask) = each((4, 0, 0), (0, 8, 0), (0, 0, 1))
+  tree = tree_of([
+    (2, child(1, 3, mask: u32(bottom_mask), base: 0x3f)),
+    (1, child(0, 2, mask: u32(middle_mask), base: 0x100)),
+    (0, root(mask: u32(top_mask), base: 0x20)),
+  ])
+
+  expect tree.clashes.is_empty()
+  expect tree.route(input(0, 31))?.outcome == :delivered(0x3f)
+}
+
+test "vectors past the largest base don't wrap around into a clash" {
+  tree = tree_of([(0, root()), (1, child(0, 31, base: 0xffff_ffff))])
+  expect tree.clashes.is_empty()
+  expect tree.route(input(1, 1))?.outcome == :delivered(0x1_0000_0000)
+}

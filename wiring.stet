@@ -1,7 +1,7 @@
 // A set of snapshots that is known to form one tree, and the paths through it.
 
 import ./ordering { is_loop, is_parents_first, parent_of, rank }
-import ./registers { ControllerId, Input, Snapshot, line_count }
+import ./registers { ControllerId, Input, Snapshot, Vector, line_count }
 
 // Why a set of controllers doesn't form a tree.
 pub type Problem =
@@ -126,6 +126,77 @@ pub fn Wiring.path(self, input: Input) -> List<Input> {
     path.push(hop)
     hop = @snapshots[hop.controller].parent else return path
   }
+}
+
+// Returns the sources that nothing masks. It doesn't walk their paths, which would take quadratic
+// time on a deep chain.
+pub fn Wiring.unmasked_sources(self) -> List<Input> {
+  claim every input: Input {
+    result.has(input) == (@is_source(input) and @is_clear(input))
+  }
+
+  claim result.all_distinct(input => input)
+
+  prove every input: Input {
+    @is_clear(input) == (not is_masked(@snapshots, input) and not @is_cut_off(input.controller))
+  } by {
+    clear_by_steps(self, input)
+  }
+
+  cut_off = @cut_off_controllers()
+  @sources().filter(source => not @masks(source) and not cut_off.has(source.controller))
+}
+
+// Returns the controllers whose output is masked somewhere above them.
+fn Wiring.cut_off_controllers(self) -> Set<ControllerId> {
+  claim every id: ControllerId { result.has(id) == @is_cut_off(id) }
+
+  var cut_off = Set<ControllerId>()
+  for at, id in @order {
+    invariant every other: ControllerId {
+      cut_off.has(other) == (@order[..at].has(other) and @is_cut_off(other))
+    }
+
+    link = @snapshots[id].parent else continue
+    proof clear_by_steps(self, link)
+    if @masks(link) or cut_off.has(link.controller) { cut_off.add(id) }
+  }
+
+  cut_off
+}
+
+pub fn Wiring.masks(self, input: Input) -> Bool {
+  require @snapshots.has(input.controller)
+  claim result == is_masked(@snapshots, input)
+
+  @snapshots[input.controller].masks(input.line)
+}
+
+// Returns the vector that a line has if nothing masks it.
+pub fn Wiring.vector(self, input: Input) -> Vector {
+  require @snapshots.has(input.controller)
+
+  @snapshots[input.controller].vector(input.line)
+}
+
+// Whether a line is a source that reaches the processor with this vector.
+pub spec fn Wiring.delivers(self, input: Input, vector: Int) -> Bool {
+  @is_source(input)
+    and @is_clear(input)
+    and vector == @snapshots[input.controller].vector_base + input.line
+}
+
+pub spec fn Wiring.is_clear(self, input: Input) -> Bool {
+  every hop in @path_from(input) { not is_masked(@snapshots, hop) }
+}
+
+spec fn Wiring.is_cut_off(self, id: ControllerId) -> Bool {
+  @snapshots.get(id) is some(snapshot) and snapshot.parent is some(link) and not @is_clear(link)
+}
+
+proof fn clear_by_steps(wiring: Wiring, input: Input) {
+  claim wiring.is_clear(input)
+    == (not is_masked(wiring.snapshots, input) and not wiring.is_cut_off(input.controller))
 }
 
 pub spec fn Wiring.path_from(self, input: Input) -> [Input] {
