@@ -60,8 +60,19 @@ pub type Tree {
 // controller that it doesn't know, and a failure of its own passes through to the caller.
 pub fn build<E>(ids: [ControllerId], fetch: readonly fn(ControllerId) -> Snapshot? fails E) -> Tree
     fails Problem | E {
-  claim if fetch_all(ids, fetch) returns snapshots {
-    if succeeds { identical(result.wiring.snapshots, snapshots) }
+  claim if succeeds {
+    every id: ControllerId {
+      result.wiring.snapshots.get(id) == if ids.has(id) { fetch(id) } else { none }
+    }
+  }
+
+  claim if fails Problem(:no_snapshot(id)) { ids.has(id) and fetch(id) returns none }
+  claim if fails Problem(:parent_loop(chain)) {
+    chain.size > 0 and every i, id in chain {
+      fetch(id) returns some(snapshot)
+        and snapshot.parent is some(link)
+        and link.controller == chain[if i + 1 < chain.size { i + 1 } else { 0 }]
+    }
   }
 
   claim if fetch_all(ids, fetch) returns snapshots {
@@ -83,6 +94,10 @@ fn fetch_all<E>(
   fetch: readonly fn(ControllerId) -> Snapshot? fails E,
 ) -> Map<ControllerId, Snapshot> fails Problem | E {
   claim succeeds == every id in ids { fetch(id) returns some(_) }
+  claim if fails Problem(problem) {
+    problem is :no_snapshot(id) and ids.has(id) and fetch(id) returns none
+  }
+
   claim if succeeds {
     every id: ControllerId { result.has(id) == ids.has(id) }
   }
@@ -105,7 +120,7 @@ fn find_clashes(checked: Wiring) -> Map<Vector, List<Input>> {
 
   unmasked = checked.unmasked_sources()
   var groups = unmasked.group_by(source => checked.vector(source))
-  prove every vector, group in groups { group.all_distinct(source => source) }
+  prove every _, group in groups { group.all_distinct(source => source) }
   prove every vector, group in groups {
     every source: Input { group.has(source) == checked.delivers(source, vector) }
   }
