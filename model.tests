@@ -1,0 +1,110 @@
+// Compares the package with a slow model, which is written from the spec and shares no code with
+// it.
+import random
+import ./cascade { ControllerId, Input, Line, Outcome, Route, Snapshot }
+import ./helpers { child, input, root, tree_of }
+
+type Board = List<(ControllerId, Snapshot)>
+
+fn snapshot_of(board: Board, id: ControllerId) -> Snapshot? {
+  (try board.first_where(entry => entry.0 == id)).1
+}
+
+fn is_on_loop(board: Board, start: ControllerId) -> Bool {
+  var id = start
+  for _ in board {
+    id = snapshot_of(board, id)?.parent?.controller else return false
+    if id == start { return true }
+  }
+
+  false
+}
+
+fn path_of(board: Board, source: Input) -> List<Input> {
+  var path: List<Input> = [source]
+  while snapshot_of(board, path[path.size - 1].controller)?.parent is some(up) { path.push(up) }
+  path
+}
+
+// The routes as they'd be if vectors couldn't clash.
+fn lone_routes(board: Board) -> List<Route> {
+  var routes = List<Route>()
+  for (id, own) in board {
+    for line in 0..32 {
+      source = input(id, line)
+      if board.any(entry => entry.1.parent == source) { continue }
+      path = path_of(board, source)
+      var outcome: Outcome = :delivered(Int(own.vector_base) + line)
+      for hop in reverse path {
+        mask = snapshot_of(board, hop.controller)?.mask else panic("the board is a tree")
+        if Int(mask) / 2.pow(hop.line) % 2 == 1 { outcome = :masked(hop) }
+      }
+
+      routes.push(Route { source, path, outcome })
+    }
+  }
+
+  routes
+}
+
+fn expect_agreement(board: Board) {
+  lone = lone_routes(board)
+  var routes = copy lone, clashes = Map<Int, List<Input>>()
+  for edit route in routes {
+    :delivered(vector) = route.outcome else continue
+    sharers = lone.filter(other => other.outcome == :delivered(vector)).map(other => other.source)
+    if sharers.size > 1 {
+      clashes[vector] = sharers
+      route.outcome = :clashing(vector)
+    }
+  }
+
+  tree = tree_of(board)
+  expect tree.routes() == routes
+  expect tree.clashes == clashes
+  expect routes.all(route => tree.route(route.source) == route)
+}
+
+// Bases are close together, so that vectors often clash.
+data Attached { parent_pick: u8, line: Line, mask: u32, base: u8 }
+type Children = List<Attached> where it.size <= 10
+
+test "any tree agrees with the model" (top: Attached, children: Children, seed: u32) {
+  var board: Board = [(0, root(top.mask, top.base))]
+  for i, added in children {
+    parent = board[Int(added.parent_pick) % board.size].0
+    board.push((-7 * (i + 1), child(parent, added.line, added.mask, added.base)))
+  }
+
+  var rng = random.new(seed)
+  rng.shuffle(edit board)
+  expect_agreement(board)
+}
+
+// A parent is one of the four, or 4, which isn't listed, or 5, which stands for having none.
+test "every way to wire four controllers is accepted or rejected as the model says" {
+  for code in 0..6.pow(4) {
+    parents = List.filled_by(4, id => code / 6.pow(id) % 6)
+    board: Board = List.filled_by(4, id => {
+      mask = ~u32(0b11 << id)
+      (id, if parents[id] == 5 { root(mask) } else { child(parents[id], id, mask) })
+    })
+
+    has_loop = board.any(entry => is_on_loop(board, entry.0))
+    is_tree = not has_loop and not parents.has(4) and parents.count(parent => parent == 5) == 1
+    _ = tree_of(board) catch problem {
+      expect not is_tree
+      match problem {
+        :parent_loop(ids) => expect not ids.is_empty() and ids.all(id => is_on_loop(board, id))
+        :unknown_parent(id, parent) => expect not has_loop and parents[id] == 4 and parent == 4
+        :two_roots(a, b) => expect not has_loop and a != b and parents[a] == 5 and parents[b] == 5
+        :no_snapshot(_) => panic("every listed controller has a snapshot")
+      }
+
+      continue
+    }
+
+    expect is_tree
+    expect_agreement(board)
+  }
+}
