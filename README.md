@@ -1,3 +1,83 @@
 # cascade
-Builds a tree of cascaded interrupt controllers from register snapshots, and works out each
-source's path and effective vector.
+A Stet package that finds where an interrupt goes in a cascade of interrupt controllers. Give it the
+controllers' ids and a way to fetch each one's registers. For every source, it gives the path to the
+processor, and either the effective vector or the first mask that blocks it.
+
+Add it to a project with `stet add DIR local/cascade`, where DIR is this folder.
+
+```stet
+import local/cascade { Input, Snapshot }
+
+fn main() {
+  board = Map.of_pairs([
+    (0, Snapshot { parent: none, mask: 0b100, vector_base: 0x20 }),
+    (1, Snapshot { parent: Input { controller: 0, line: 2 }, mask: 0, vector_base: 0x40 }),
+  ])
+
+  tree = cascade.build([0, 1], id => board.get(id))
+  for route in tree.routes() {
+    match route.outcome {
+      :delivered(vector) => Console.print("{route.source} has vector {vector}")
+      :clashing(vector) => Console.print("{route.source} clashes: {tree.clashes[vector]}")
+      :masked(at) => Console.print("{route.path} is blocked by controller {at.controller}")
+    }
+  }
+}
+```
+
+Its lines include `0:0 has vector 32` and `[1:4, 0:2] is blocked by controller 0`, where `1:4` is
+line 4 of controller 1. demo/main.stet tracks down a PC's silent mouse, and
+`stet build demo/main.stet -o tmp/demo` builds it.
+
+## The format
+A controller has 32 input lines, numbered from 0, and an Int for an id. Its `Snapshot` has:
+
+| Field | Meaning |
+|-|-|
+| `parent` | The controller and line that its output feeds, or none for the one that the processor sees |
+| `mask` | 32 bits. If bit n is set, line n is blocked. Set the bits of any lines that a controller lacks |
+| `vector_base` | 32 bits. A source's vector is its own controller's base plus its line |
+
+A *source* is any line that no controller feeds. Check a line number from outside with `Line.of(n)`.
+
+## The calls
+| Call | What it gives |
+|-|-|
+| `build(ids, fetch)` | A `Tree`, which keeps its own copy of the snapshots. `fetch` returns none for an id that it doesn't know, and its own failures pass through |
+| `tree.route(source)` | The source's `path` and `outcome`, or none if that line isn't a source |
+| `tree.sources()`, `tree.routes()` | Every source, or its route, in the order of `ids` and then by line |
+| `tree.clashes` | A Map from each vector that unmasked sources share, to those sources |
+
+An outcome is `:delivered(vector)`, `:clashing(vector)` or `:masked(line)`. That line is the masked
+one nearest the source. `build` fails with a `Problem` if the controllers don't form one tree:
+
+| Problem | Meaning |
+|-|-|
+| `:no_snapshot(id)` | `fetch` returned none for a listed id |
+| `:parent_loop(ids)` | Each of these feeds the next, and the last feeds the first |
+| `:unknown_parent(id, parent)` | A controller's parent wasn't listed |
+| `:two_roots(a, b)` | More than one controller has no parent |
+
+`build` takes time and memory in proportion to the number of controllers, about 0.5 s and 0.5 GB for
+100,000 with nothing masked. A route costs as much as its path is long, so on a chain that's
+thousands deep, ask for one at a time.
+
+## What's proved
+- If every listed controller has a snapshot and a parent chain loops, `build` rejects it and names
+  exactly the controllers of a loop. Any other rejection names a fault that's really there.
+- Every source is listed once, and its path follows the snapshots to the one controller that has no
+  parent.
+- A source is reported as masked exactly when a mask bit on its path is set, and with the first such
+  line. Otherwise its vector is its controller's base plus its line.
+- If two unmasked sources have the same vector, both are `:clashing` and are listed under it in
+  `clashes`. Nothing else is reported as a clash.
+- The package's loops end, and its indexes and sums are in range.
+
+The proofs that mention `fetch` are for one that uses no port and can't fail, such as a lookup in a
+Map. The compiler refuses a `fetch` that edits the snapshots, or calls a port's operation that isn't
+`readonly`, apart from basic ones such as logging. It can't check that a host's `readonly` operation
+leaves real hardware alone.
+
+Only tested: a `fetch` that fails or reads a port, fetching each id once, the order of the sources,
+which of several faults is reported after a loop is ruled out, the printed text, and speed. The tests
+also compare the package with a plain model.

@@ -1,0 +1,24 @@
+import system { FakeLog, FakeStdout }
+
+test "the mouse is masked, then clashes, and then works" {
+  var stdout = FakeStdout.new()
+  _ = with Console = edit stdout, Log = FakeLog.new() { main() }
+  expect stdout.out.utf8_lossy() == """
+    As the firmware left it
+      timer: 0:0, vector 0x20
+      serial port: 0:4, vector 0x24
+      mouse: 1:4 -> 0:2, masked by controller 0 at line 2
+    With the cascade line unmasked
+      timer: 0:0, vector 0x20
+      serial port: 0:4, vector 0x24, which clashes
+      mouse: 1:4 -> 0:2, vector 0x24, which clashes
+      vector 0x24 is shared by [0:4, 1:4]
+    With the second controller's vectors moved
+      timer: 0:0, vector 0x20
+      serial port: 0:4, vector 0x24
+      mouse: 1:4 -> 0:2, vector 0x2c
+    With the first controller wired back into the second
+      rejected: the parent chain loops through controllers [0, 1]
+
+    """
+}
