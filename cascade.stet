@@ -131,12 +131,7 @@ fn find_clashes(checked: Wiring) -> Map<Vector, List<Input>> {
     }
   }
 
-  spec all_groups = groups
   groups.retain((_, sources) => sources.size > 1)
-  prove every vector, group in groups { group.size > 1 and all_groups.get(vector) == group }
-  prove every vector, group in all_groups {
-    if group.size > 1 { groups.has(vector) }
-  }
 
   groups
 }

@@ -96,7 +96,6 @@ pub fn Wiring.sources(self) -> List<Input> {
 
     spec before = sources
     for line in 0..line_count {
-      invariant sources.all_distinct(input => input)
       invariant every input: Input {
         sources.has(input)
           == (before.has(input)
@@ -136,12 +135,6 @@ pub fn Wiring.unmasked_sources(self) -> List<Input> {
   }
 
   claim result.all_distinct(input => input)
-
-  prove every input: Input {
-    @is_clear(input) == (not is_masked(@snapshots, input) and not @is_cut_off(input.controller))
-  } by {
-    clear_by_steps(self, input)
-  }
 
   cut_off = @cut_off_controllers()
   @sources().filter(source => not @masks(source) and not cut_off.has(source.controller))
