@@ -58,7 +58,7 @@ one nearest the source. `build` fails with a `Problem` if the controllers don't 
 | `:unknown_parent(id, parent)` | A controller's parent wasn't listed |
 | `:two_roots(a, b)` | More than one controller has no parent |
 
-`build` takes time and memory in proportion to the number of controllers, about 0.5 s and 0.5 GB for
+`build` takes time and memory in proportion to the number of controllers, about 0.6 s and 400 MB for
 100,000 with nothing masked. A route costs as much as its path is long, so on a chain that's
 thousands deep, ask for one at a time.
 
