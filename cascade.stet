@@ -68,7 +68,7 @@ pub fn build<E>(ids: [ControllerId], fetch: readonly fn(ControllerId) -> Snapsho
 
   claim if fails Problem(:no_snapshot(id)) { ids.has(id) and fetch(id) returns none }
   claim if fails Problem(:parent_loop(chain)) {
-    chain.size > 0 and every i, id in chain {
+    chain.size > 0 and chain.all_distinct(id => id) and every i, id in chain {
       fetch(id) returns some(snapshot)
         and snapshot.parent is some(link)
         and link.controller == chain[if i + 1 < chain.size { i + 1 } else { 0 }]

@@ -10,14 +10,16 @@ fn snapshot_of(board: Board, id: ControllerId) -> Snapshot? {
   (try board.first_where(entry => entry.0 == id)).1
 }
 
-fn is_on_loop(board: Board, start: ControllerId) -> Bool {
-  var id = start
+// Returns one lap of the loop that a controller is on, or none if it isn't on one.
+fn lap_from(board: Board, start: ControllerId) -> List<ControllerId>? {
+  var lap = List<ControllerId>(), id = start
   for _ in board {
-    id = snapshot_of(board, id)?.parent?.controller else return false
-    if id == start { return true }
+    lap.push(id)
+    id = try snapshot_of(board, id)?.parent?.controller
+    if id == start { return lap }
   }
 
-  false
+  none
 }
 
 fn path_of(board: Board, source: Input) -> List<Input> {
@@ -90,12 +92,12 @@ test "every way to wire four controllers is accepted or rejected as the model sa
       (id, if parents[id] == 5 { root(mask) } else { child(parents[id], id, mask) })
     })
 
-    has_loop = board.any(entry => is_on_loop(board, entry.0))
+    has_loop = board.any(entry => lap_from(board, entry.0) is not none)
     is_tree = not has_loop and not parents.has(4) and parents.count(parent => parent == 5) == 1
     _ = tree_of(board) catch problem {
       expect not is_tree
       match problem {
-        :parent_loop(ids) => expect not ids.is_empty() and ids.all(id => is_on_loop(board, id))
+        :parent_loop(ids) => expect ids.first() is some(first) and lap_from(board, first) == ids
         :unknown_parent(id, parent) => expect not has_loop and parents[id] == 4 and parent == 4
         :two_roots(a, b) => expect not has_loop and a != b and parents[a] == 5 and parents[b] == 5
         :no_snapshot(_) => panic("every listed controller has a snapshot")

@@ -3,13 +3,13 @@
 
 import ./registers { ControllerId, Snapshot }
 
-// Each controller feeds the next, and the last feeds the first.
+// Each controller is named once. It feeds the next, and the last feeds the first.
 pub data Loop { controllers: List<ControllerId> }
 
 // A parent that has no snapshot just ends its chain, so that it can't hide a loop elsewhere. Each
 // controller is visited once, however deep the chains are.
 pub fn parents_first(snapshots: Map<ControllerId, Snapshot>) -> List<ControllerId> fails Loop {
-  claim if fails found { is_loop(snapshots, found.controllers) }
+  claim if fails found { is_one_lap(snapshots, found.controllers) }
   claim if succeeds { is_parents_first(snapshots, result) }
   claim if succeeds {
     every id: ControllerId { result.has(id) == snapshots.has(id) }
@@ -26,6 +26,8 @@ pub fn parents_first(snapshots: Map<ControllerId, Snapshot>) -> List<ControllerI
     while next is some(id) and unvisited.has(id) {
       decreases unvisited.size
       invariant is_chain(snapshots, chain)
+      invariant chain.all_distinct(other => other)
+      invariant every other in chain { not unvisited.has(other) }
       invariant if chain.is_empty() {
         next == start
       } else {
@@ -59,6 +61,11 @@ pub spec fn is_chain(snapshots: Map<ControllerId, Snapshot>, ids: [ControllerId]
 
 pub spec fn is_loop(snapshots: Map<ControllerId, Snapshot>, ids: [ControllerId]) -> Bool {
   ids.size > 0 and is_chain(snapshots, ids) and parent_of(snapshots, ids[ids.size - 1]) == ids[0]
+}
+
+// A loop that's gone round just once.
+pub spec fn is_one_lap(snapshots: Map<ControllerId, Snapshot>, ids: [ControllerId]) -> Bool {
+  is_loop(snapshots, ids) and ids.all_distinct(id => id)
 }
 
 pub spec fn is_parents_first(

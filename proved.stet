@@ -10,6 +10,11 @@ pub fn build_from(ids: [ControllerId], board: Map<ControllerId, Snapshot>) -> Tr
   // Nobody is sent to look for a loop that isn't there.
   claim if fails :parent_loop(chain) { ordering.is_loop(board, chain) }
 
+  // Nor are they told to check the same controller twice.
+  claim if fails :parent_loop(chain) {
+    every i, id in chain { not chain[..i].has(id) }
+  }
+
   // A loop never gets into a tree.
   claim every chain: List<ControllerId> {
     if ordering.is_loop(board, chain) and (every id in chain { ids.has(id) }) { fails }

@@ -1,12 +1,12 @@
 // A set of snapshots that is known to form one tree, and the paths through it.
 
-import ./ordering { is_loop, is_parents_first, parent_of, rank }
+import ./ordering { is_loop, is_one_lap, is_parents_first, parent_of, rank }
 import ./registers { ControllerId, Input, Snapshot, Vector, line_count }
 
 // Why a set of controllers doesn't form a tree.
 pub type Problem =
   | no_snapshot(ControllerId)
-  // Each of these controllers feeds the next, and the last feeds the first.
+  // Each of these controllers is named once. It feeds the next, and the last feeds the first.
   | parent_loop(List<ControllerId>)
   // A controller, and its parent, which wasn't listed.
   | unknown_parent(ControllerId, ControllerId)
@@ -223,7 +223,7 @@ pub spec fn is_fed(snapshots: Map<ControllerId, Snapshot>, input: Input) -> Bool
 pub spec fn has_fault(snapshots: Map<ControllerId, Snapshot>, problem: Problem) -> Bool {
   match problem {
     :no_snapshot(_) => false
-    :parent_loop(ids) => is_loop(snapshots, ids)
+    :parent_loop(ids) => is_one_lap(snapshots, ids)
     :unknown_parent(id, parent) => parent_of(snapshots, id) == parent and not snapshots.has(parent)
     :two_roots(a, b) => a != b and is_root(snapshots, a) and is_root(snapshots, b)
   }
