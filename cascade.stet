@@ -7,7 +7,7 @@ must be proved
 must only panic explicitly
 must terminate
 
-import ./ordering
+import ./boards { Board }
 import ./registers
 import ./wiring { Wiring, is_masked, is_path }
 
@@ -60,32 +60,36 @@ pub type Tree {
 // controller that it doesn't know, and a failure of its own passes through to the caller.
 pub fn build<E>(ids: [ControllerId], fetch: readonly fn(ControllerId) -> Snapshot? fails E) -> Tree
     fails Problem | E {
+  // These go by the answers that fetch gave. A claim that called fetch itself wouldn't cover a
+  // lookup that reads a port or fails.
+  claim before ask(id, _) { ids.has(id) and not ask(id) called }
   claim if succeeds {
-    every id: ControllerId {
-      result.wiring.snapshots.get(id) == if ids.has(id) { fetch(id) } else { none }
+    every board: Board {
+      if answers_match(board) { result.is_built_from(ids, board) }
     }
   }
 
-  claim if fails Problem(:no_snapshot(id)) { ids.has(id) and fetch(id) returns none }
-  claim if fails Problem(:parent_loop(chain)) {
-    chain.size > 0 and chain.all_distinct(id => id) and every i, id in chain {
-      fetch(id) returns some(snapshot)
-        and snapshot.parent is some(link)
-        and link.controller == chain[if i + 1 < chain.size { i + 1 } else { 0 }]
+  claim if fails Problem(problem) {
+    every board: Board {
+      if answers_match(board) { boards.is_first_fault(ids, board, problem) }
     }
   }
 
-  claim if fetch_all(ids, fetch) returns snapshots {
-    if fails Problem(problem) { wiring.has_fault(snapshots, problem) }
+  snapshots = fetch_all(ids, fetch)
+  prove every board: Board {
+    if answers_match(board) { boards.is_listed_part(snapshots, ids, board) }
   }
 
-  claim if fetch_all(ids, fetch) returns snapshots {
-    every chain: List<ControllerId> {
-      if ordering.is_loop(snapshots, chain) { fails Problem(:parent_loop(_)) }
+  checked = Wiring(snapshots) catch problem {
+    prove every board: Board {
+      if answers_match(board) { boards.is_first_fault(ids, board, problem) }
+    } by {
+      boards.fault_carries_over(snapshots, ids, board, problem)
     }
+
+    fail problem
   }
 
-  checked = Wiring(fetch_all(ids, fetch))
   Tree { clashes: find_clashes(checked), wiring: checked }
 }
 
@@ -93,9 +97,8 @@ fn fetch_all<E>(
   ids: [ControllerId],
   fetch: readonly fn(ControllerId) -> Snapshot? fails E,
 ) -> Map<ControllerId, Snapshot> fails Problem | E {
-  claim succeeds == every id in ids { fetch(id) returns some(_) }
   claim if fails Problem(problem) {
-    problem is :no_snapshot(id) and ids.has(id) and fetch(id) returns none
+    problem is :no_snapshot(id) and ids.has(id) and ask(id) returned none
   }
 
   claim if succeeds {
@@ -103,16 +106,28 @@ fn fetch_all<E>(
   }
 
   claim if succeeds {
-    every id, snapshot in result { fetch(id) == snapshot }
+    every id, snapshot in result { ask(id) returned some(snapshot) }
   }
 
   var snapshots = Map<ControllerId, Snapshot>()
   for id in ids {
     if snapshots.has(id) { continue }
-    snapshots[id] = fetch(id) else fail Problem.no_snapshot(id)
+    snapshots[id] = ask(id, fetch) else fail Problem.no_snapshot(id)
   }
 
   snapshots
+}
+
+// A claim can't name the calls of a parameter, so every call of fetch goes through here.
+fn ask<E>(id: ControllerId, fetch: readonly fn(ControllerId) -> Snapshot? fails E) -> Snapshot?
+    fails E {
+  fetch(id)
+}
+
+// Each answer that fetch has given is what the board has. No id is fetched twice, so there's always
+// such a board, even if the registers change while they're being read.
+pub spec fn answers_match(board: Board) -> Bool {
+  every ask(id, _) returned answer { answer == board.get(id) }
 }
 
 fn find_clashes(checked: Wiring) -> Map<Vector, List<Input>> {
@@ -178,6 +193,11 @@ fn Tree.trace(self, source: Input) -> Route {
     path,
     outcome: if @clashes.has(vector) { :clashing(vector) } else { :delivered(vector) },
   }
+}
+
+// The tree has the snapshot of each listed controller, unchanged, and no others.
+pub spec fn Tree.is_built_from(self, ids: [ControllerId], board: Board) -> Bool {
+  boards.is_listed_part(@wiring.snapshots, ids, board)
 }
 
 // What the package promises of a route.

@@ -1,9 +1,28 @@
 // The harms that must never happen, stated from a caller's side. Each function makes the calls that
 // a user would, and its claims read the caller's own snapshots. Users can't import this file.
-import ./cascade { ControllerId, Input, Problem, Route, Snapshot, Tree, Vector }
+import ./boards { Board }
+import ./cascade { ControllerId, Input, Problem, Route, Tree, Vector }
 import ./ordering
+import ./wiring
 
-pub fn build_from(ids: [ControllerId], board: Map<ControllerId, Snapshot>) -> Tree fails Problem {
+fn look_up(ids: [ControllerId], board: Board) -> Tree fails Problem {
+  claim cascade.answers_match(board)
+
+  cascade.build(ids, id => board.get(id))
+}
+
+pub fn build_from(ids: [ControllerId], board: Board) -> Tree fails Problem {
+  // The tree is of the caller's own snapshots, and a rejection is of a fault that they have.
+  claim if succeeds { result.is_built_from(ids, board) }
+  claim if fails problem { boards.is_first_fault(ids, board, problem) }
+
+  // A loop is reported as one, unless a snapshot is missing.
+  claim if every id in ids { board.has(id) } {
+    every chain: List<ControllerId> {
+      if boards.is_listed_loop(ids, board, chain) { fails :parent_loop(_) }
+    }
+  }
+
   // A controller is never blamed for a snapshot that it has.
   claim if fails :no_snapshot(id) { ids.has(id) and not board.has(id) }
 
@@ -20,15 +39,19 @@ pub fn build_from(ids: [ControllerId], board: Map<ControllerId, Snapshot>) -> Tr
     if ordering.is_loop(board, chain) and (every id in chain { ids.has(id) }) { fails }
   }
 
-  cascade.build(ids, id => board.get(id))
+  tree = look_up(ids, board) catch problem {
+    prove cascade.answers_match(board)
+    prove boards.is_first_fault(ids, board, problem)
+    fail problem
+  }
+
+  prove cascade.answers_match(board)
+  prove tree.is_built_from(ids, board)
+  tree
 }
 
 // Nobody is told that an interrupt arrives when a mask on its way would stop it.
-pub fn route_from(
-  ids: [ControllerId],
-  board: Map<ControllerId, Snapshot>,
-  source: Input,
-) -> Route? {
+pub fn route_from(ids: [ControllerId], board: Board, source: Input) -> Route? {
   claim if succeeds and result is some(route) and vector_of(route) is not none {
     route.path.first() == source and every i, hop in route.path {
       board.get(hop.controller) is some(snapshot)
@@ -37,7 +60,34 @@ pub fn route_from(
     }
   }
 
-  cascade.build(ids, id => board.get(id)).route(source)
+  tree = look_up(ids, board)
+  prove cascade.answers_match(board)
+  prove tree.is_built_from(ids, board)
+  route = try tree.route(source)
+  proof if tree.is_built_from(ids, board) { route_follows_board(tree, ids, board, route) }
+  route
+}
+
+proof fn route_follows_board(tree: Tree, ids: [ControllerId], board: Board, route: Route) {
+  require tree.is_built_from(ids, board), tree.is_right(route)
+  claim route.path.first() == route.source
+  claim wiring.is_path(board, route.path)
+  claim if vector_of(route) is not none {
+    every hop in route.path { is_open(board, hop) }
+  }
+
+  prove every hop in route.path { ids.has(hop.controller) }
+  prove every hop in route.path { is_open(board, hop) == not wiring.is_masked(board, hop) } by {
+    open_means_unmasked(board, hop)
+  }
+}
+
+proof fn open_means_unmasked(board: Board, hop: Input) {
+  claim if board.has(hop.controller) { is_open(board, hop) == not wiring.is_masked(board, hop) }
+}
+
+spec fn is_open(board: Board, hop: Input) -> Bool {
+  board.get(hop.controller) is some(snapshot) and (snapshot.mask & (u32(1) << hop.line)) == 0
 }
 
 // A handler never gets a second device's interrupts without both devices being warned.

@@ -1,0 +1,87 @@
+// Terms for the claims that compare the package's answers with the caller's own controllers.
+
+import ./ordering { is_loop, parent_of }
+import ./registers { ControllerId, Snapshot }
+import ./wiring { Problem, has_fault, is_root }
+
+// What a caller's controllers hold, including any that weren't listed.
+pub type Board = Map<ControllerId, Snapshot>
+
+// The snapshots are those of the listed controllers, unchanged, and no others.
+pub spec fn is_listed_part(snapshots: Board, ids: [ControllerId], board: Board) -> Bool {
+  has_snapshots(ids, board) and every id: ControllerId {
+    snapshots.get(id) == if ids.has(id) { board.get(id) } else { none }
+  }
+}
+
+pub spec fn has_snapshots(ids: [ControllerId], board: Board) -> Bool {
+  every id in ids { board.has(id) }
+}
+
+pub spec fn is_listed_loop(ids: [ControllerId], board: Board, chain: [ControllerId]) -> Bool {
+  is_loop(board, chain) and every id in chain { ids.has(id) }
+}
+
+pub spec fn has_no_loop(ids: [ControllerId], board: Board) -> Bool {
+  every chain: List<ControllerId> { not is_listed_loop(ids, board, chain) }
+}
+
+// The listed controllers really have the problem, and no fault of a kind that's reported before it.
+pub spec fn is_first_fault(ids: [ControllerId], board: Board, problem: Problem) -> Bool {
+  match problem {
+    :no_snapshot(id) => ids.has(id) and not board.has(id)
+    :parent_loop(chain) => has_snapshots(ids, board)
+      and is_listed_loop(ids, board, chain)
+      and chain.all_distinct(id => id)
+    :unknown_parent(id, parent) => has_snapshots(ids, board)
+      and has_no_loop(ids, board)
+      and ids.has(id)
+      and parent_of(board, id) == parent
+      and not ids.has(parent)
+    :two_roots(a, b) => has_snapshots(ids, board)
+      and has_no_loop(ids, board)
+      and a != b
+      and ids.has(a)
+      and ids.has(b)
+      and is_root(board, a)
+      and is_root(board, b)
+  }
+}
+
+pub proof fn loop_carries_over(
+  snapshots: Board,
+  ids: [ControllerId],
+  board: Board,
+  chain: [ControllerId],
+) {
+  require is_listed_part(snapshots, ids, board)
+  claim is_loop(snapshots, chain) == is_listed_loop(ids, board, chain)
+
+  prove every id: ControllerId {
+    parent_of(snapshots, id) == if ids.has(id) { parent_of(board, id) } else { none }
+  }
+
+  if is_loop(snapshots, chain) {
+    prove every i, id in chain {
+      parent_of(snapshots, id) == chain[if i + 1 < chain.size { i + 1 } else { 0 }]
+    }
+  }
+}
+
+pub proof fn fault_carries_over(
+  snapshots: Board,
+  ids: [ControllerId],
+  board: Board,
+  problem: Problem,
+) {
+  require is_listed_part(snapshots, ids, board), has_fault(snapshots, problem)
+  require problem is :parent_loop(_)
+    or every chain: List<ControllerId> { not is_loop(snapshots, chain) }
+  claim is_first_fault(ids, board, problem)
+
+  prove every chain: List<ControllerId> {
+    is_loop(snapshots, chain) == is_listed_loop(ids, board, chain)
+  } by {
+    loop_carries_over(snapshots, ids, board, chain)
+  }
+}
