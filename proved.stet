@@ -1,7 +1,7 @@
 // The harms that must never happen, stated from a caller's side. Each function makes the calls that
 // a user would, and its claims read the caller's own snapshots. Users can't import this file.
 import ./boards { Board }
-import ./cascade { ControllerId, Input, Problem, Route, Tree, Vector }
+import ./cascade { ControllerId, Input, Problem, Route, Snapshot, Tree, Vector }
 import ./ordering
 import ./wiring
 
@@ -48,6 +48,45 @@ pub fn build_from(ids: [ControllerId], board: Board) -> Tree fails Problem {
   prove cascade.answers_match(board)
   prove tree.is_built_from(ids, board)
   tree
+}
+
+// Real registers. The proofs assume nothing of the answers, so a read may fail, and two reads of
+// one controller may differ.
+pub port Bus {
+  registers_of(id: ControllerId) readonly -> Snapshot? fails BusError
+}
+
+pub data BusError { code: Int }
+
+// Each read so far gave what the board has.
+spec fn bus_holds(board: Board) -> Bool {
+  every Bus.registers_of(id) returned answer { answer == board.get(id) }
+}
+
+// board is for the claims alone, which hold whichever one is passed.
+pub fn build_over_bus(ids: [ControllerId], board: ProofOnly<Board>) -> Tree fails Problem | BusError
+    uses Bus {
+  // Only listed controllers are read, none of them twice, and none after a read has failed.
+  claim before Bus.registers_of(id) {
+    ids.has(id) and Bus.registers_of(id) never called and Bus.registers_of never failed _
+  }
+
+  // Nothing is made up about a controller that wasn't read.
+  claim if succeeds {
+    every id in ids { Bus.registers_of(id) returned some(_) }
+  }
+
+  // The tree is of the registers that were read, and a rejection is of a fault that they have.
+  claim if succeeds and bus_holds(board) { result.is_built_from(ids, board) }
+  claim if fails Problem(problem) and bus_holds(board) {
+    boards.is_first_fault(ids, board, problem)
+  }
+
+  // A failed read is never hidden, blamed on the wiring or made up.
+  claim every Bus.registers_of failed error { fails BusError(passed_on) and passed_on == error }
+  claim if fails BusError(error) { Bus.registers_of failed error }
+
+  cascade.build(ids, id => Bus.registers_of(id))
 }
 
 // Nobody is told that an interrupt arrives when a mask on its way would stop it.
