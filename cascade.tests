@@ -1,4 +1,4 @@
-import ./helpers { child, input, root, tree_of }
+import ./helpers { Bus, FakeBus, child, input, read_tree, root, tree_of }
 
 test "a loop is rejected, even beside a sound tree" {
   expect tree_of([(1, child(1, 0))]) fails :parent_loop([1])
@@ -35,21 +35,36 @@ test "the lookup's own failure reaches the caller" {
   }) fails Unreadable { id: 5 }
 }
 
-port Bus {
-  registers_of(id: ControllerId) readonly -> Snapshot?
+fn pair_on_a_bus() -> FakeBus {
+  FakeBus { board: Map.of_pairs([(0, root(base: 0x20)), (1, child(0, 2, mask: 0b10, base: 0x3f))]) }
 }
 
-type FakeBus {}
-
-FakeBus is Bus {
-  fn registers_of(self, id: ControllerId) -> Snapshot? {
-    if id == 0 { root() } else { child(0, 2) }
-  }
-}
-
-test "each listed controller is fetched once" with Bus = FakeBus {} {
-  _ = build([1, 0, 1, 0, 0], id => Bus.registers_of(id))
+test "each listed controller is fetched once" with Bus = pair_on_a_bus() {
+  _ = read_tree([1, 0, 1, 0, 0])
   expect Bus.registers_of.calls.map(call => call.args.id) == [1, 0]
+}
+
+test "registers that are read through a port give their routes" with Bus = pair_on_a_bus() {
+  tree = read_tree([1, 0])
+  expect tree.route(input(1, 0))?.outcome == :clashing(0x3f)
+  expect tree.route(input(1, 1))?.outcome == :masked(input(1, 1))
+  expect tree.route(input(1, 2))
+    == Route { source: input(1, 2), path: [input(1, 2), input(0, 2)], outcome: :delivered(0x41) }
+  expect tree.clashes == Map.of_pairs([(0x3f, [input(1, 0), input(0, 31)])])
+}
+
+test "a tree keeps the registers that were read, even if they then change"
+    with Bus = pair_on_a_bus() {
+  Bus.registers_of.answer_next(root(mask: 0b100))
+  earlier = read_tree([0, 1, 0])
+  later = read_tree([0, 1])
+  expect earlier.route(input(1, 2))?.outcome == :masked(input(0, 2))
+  expect later.route(input(1, 2))?.outcome == :delivered(0x41)
+}
+
+test "reading stops at the first controller that has no snapshot" with Bus = pair_on_a_bus() {
+  expect read_tree([0, 7, 8, 1]) fails :no_snapshot(7)
+  expect Bus.registers_of.calls.map(call => call.args.id) == [0, 7]
 }
 
 test "a rejection names the controllers" {

@@ -15,3 +15,15 @@ pub fn tree_of(board: [(ControllerId, Snapshot)]) -> Tree {
   snapshots = Map.of_pairs(board)
   cascade.build(snapshots.keys(), id => snapshots.get(id))
 }
+
+pub port Bus {
+  registers_of(id: ControllerId) readonly -> Snapshot?
+}
+
+pub data FakeBus { board: Map<ControllerId, Snapshot> }
+
+pub FakeBus is Bus {
+  fn registers_of(self, id: ControllerId) -> Snapshot? { @board.get(id) }
+}
+
+pub fn read_tree(ids: [ControllerId]) -> Tree { cascade.build(ids, id => Bus.registers_of(id)) }

@@ -1,10 +1,12 @@
 // Compares the package with a slow model, which is written from the spec and shares no code with
 // it.
 import random
-import ./cascade { ControllerId, Input, Line, Outcome, Route, Snapshot }
-import ./helpers { child, input, root, tree_of }
+import ./cascade { ControllerId, Input, Line, Outcome, Route, Snapshot, Tree }
+import ./helpers { Bus, FakeBus, child, input, read_tree, root, tree_of }
 
 type Board = List<(ControllerId, Snapshot)>
+
+const unlisted = 4
 
 fn snapshot_of(board: Board, id: ControllerId) -> Snapshot? {
   (try board.first_where(entry => entry.0 == id)).1
@@ -49,6 +51,15 @@ fn lone_routes(board: Board) -> List<Route> {
   routes
 }
 
+// Reads the board through a port. Each id is listed twice, and the bus also has a controller that
+// isn't listed. Neither should make any difference.
+fn tree_over_bus(board: Board) -> Tree {
+  ids = board.map(entry => entry.0)
+  with Bus = FakeBus { board: Map.of_pairs(board + [(unlisted, root())]) } {
+    read_tree(ids + ids.reversed())
+  }
+}
+
 fn expect_agreement(board: Board) {
   lone = lone_routes(board)
   var routes = copy lone, clashes = Map<Int, List<Input>>()
@@ -61,10 +72,11 @@ fn expect_agreement(board: Board) {
     }
   }
 
-  tree = tree_of(board)
-  expect tree.routes() == routes
-  expect tree.clashes == clashes
-  expect routes.all(route => tree.route(route.source) == route)
+  for tree in [tree_of(board), tree_over_bus(board)] {
+    expect tree.routes() == routes
+    expect tree.clashes == clashes
+    expect routes.all(route => tree.route(route.source) == route)
+  }
 }
 
 // Bases are close together, so that vectors often clash.
@@ -96,6 +108,7 @@ test "every way to wire four controllers is accepted or rejected as the model sa
     is_tree = not has_loop and not parents.has(4) and parents.count(parent => parent == 5) == 1
     _ = tree_of(board) catch problem {
       expect not is_tree
+      expect tree_over_bus(board) fails same and same == problem
       match problem {
         :parent_loop(ids) => expect ids.first() is some(first) and lap_from(board, first) == ids
         :unknown_parent(id, parent) => expect not has_loop and parents[id] == 4 and parent == 4
