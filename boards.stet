@@ -2,7 +2,7 @@
 
 import ./ordering { is_loop, parent_of }
 import ./registers { ControllerId, Snapshot }
-import ./wiring { Problem, has_fault, is_root }
+import ./wiring { Problem, Wiring, has_all_parents, has_fault, is_root }
 
 // What a caller's controllers hold, including any that weren't listed.
 pub type Board = Map<ControllerId, Snapshot>
@@ -26,6 +26,24 @@ pub spec fn has_no_loop(ids: [ControllerId], board: Board) -> Bool {
   every chain: List<ControllerId> { not is_listed_loop(ids, board, chain) }
 }
 
+pub spec fn lists_parents(ids: [ControllerId], board: Board) -> Bool {
+  every id in ids {
+    if parent_of(board, id) is some(parent) { ids.has(parent) }
+  }
+}
+
+// The listed controllers form one tree, or there are none.
+pub spec fn is_sound(ids: [ControllerId], board: Board) -> Bool {
+  has_snapshots(ids, board)
+    and has_no_loop(ids, board)
+    and lists_parents(ids, board)
+    and every a in ids {
+      every b in ids {
+        if is_root(board, a) and is_root(board, b) { a == b }
+      }
+    }
+}
+
 // The listed controllers really have the problem, and no fault of a kind that's reported before it.
 pub spec fn is_first_fault(ids: [ControllerId], board: Board, problem: Problem) -> Bool {
   match problem {
@@ -40,6 +58,7 @@ pub spec fn is_first_fault(ids: [ControllerId], board: Board, problem: Problem) 
       and not ids.has(parent)
     :two_roots(a, b) => has_snapshots(ids, board)
       and has_no_loop(ids, board)
+      and lists_parents(ids, board)
       and a != b
       and ids.has(a)
       and ids.has(b)
@@ -48,7 +67,7 @@ pub spec fn is_first_fault(ids: [ControllerId], board: Board, problem: Problem) 
   }
 }
 
-pub proof fn loop_carries_over(
+proof fn loop_carries_over(
   snapshots: Board,
   ids: [ControllerId],
   board: Board,
@@ -77,11 +96,22 @@ pub proof fn fault_carries_over(
   require is_listed_part(snapshots, ids, board), has_fault(snapshots, problem)
   require problem is :parent_loop(_)
     or every chain: List<ControllerId> { not is_loop(snapshots, chain) }
+  require if problem is :two_roots(_, _) { has_all_parents(snapshots) }
   claim is_first_fault(ids, board, problem)
 
   prove every chain: List<ControllerId> {
     is_loop(snapshots, chain) == is_listed_loop(ids, board, chain)
   } by {
     loop_carries_over(snapshots, ids, board, chain)
+  }
+}
+
+pub proof fn soundness_carries_over(checked: Wiring, ids: [ControllerId], board: Board) {
+  require is_listed_part(checked.snapshots, ids, board)
+  require every chain: List<ControllerId> { not is_loop(checked.snapshots, chain) }
+  claim is_sound(ids, board)
+
+  prove every chain: List<ControllerId> { not is_listed_loop(ids, board, chain) } by {
+    loop_carries_over(checked.snapshots, ids, board, chain)
   }
 }

@@ -65,7 +65,9 @@ pub fn build<E>(ids: [ControllerId], fetch: readonly fn(ControllerId) -> Snapsho
   claim before ask(id, _) { ids.has(id) and not ask(id) called }
   claim if succeeds {
     every board: Board {
-      if answers_match(board) { result.is_built_from(ids, board) }
+      if answers_match(board) {
+        result.is_built_from(ids, board) and boards.is_sound(ids, board)
+      }
     }
   }
 
@@ -88,6 +90,12 @@ pub fn build<E>(ids: [ControllerId], fetch: readonly fn(ControllerId) -> Snapsho
     }
 
     fail problem
+  }
+
+  prove every board: Board {
+    if answers_match(board) { boards.is_sound(ids, board) }
+  } by {
+    boards.soundness_carries_over(checked, ids, board)
   }
 
   Tree { clashes: find_clashes(checked), wiring: checked }

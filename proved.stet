@@ -16,6 +16,9 @@ pub fn build_from(ids: [ControllerId], board: Board) -> Tree fails Problem {
   claim if succeeds { result.is_built_from(ids, board) }
   claim if fails problem { boards.is_first_fault(ids, board, problem) }
 
+  // Sound wiring is never rejected, and nothing else is accepted.
+  claim succeeds == boards.is_sound(ids, board)
+
   // A loop is reported as one, unless a snapshot is missing.
   claim if every id in ids { board.has(id) } {
     every chain: List<ControllerId> {
@@ -80,6 +83,11 @@ pub fn build_over_bus(ids: [ControllerId], board: ProofOnly<Board>) -> Tree fail
   claim if succeeds and bus_holds(board) { result.is_built_from(ids, board) }
   claim if fails Problem(problem) and bus_holds(board) {
     boards.is_first_fault(ids, board, problem)
+  }
+
+  // Sound wiring is never rejected, and nothing else is accepted.
+  claim if bus_holds(board) and Bus.registers_of never failed _ {
+    succeeds == boards.is_sound(ids, board)
   }
 
   // A failed read is never hidden, blamed on the wiring or made up.

@@ -33,10 +33,7 @@ pub type Wiring {
   claim every input: Input { @cascade_lines.has(input) == is_fed(@snapshots, input) }
   claim is_parents_first(@snapshots, @order)
   claim every id: ControllerId { @order.has(id) == @snapshots.has(id) }
-  claim every _, snapshot in @snapshots {
-    if snapshot.parent is some(link) { @snapshots.has(link.controller) }
-  }
-
+  claim has_all_parents(@snapshots)
   claim every a, _ in @snapshots {
     every b, _ in @snapshots {
       if is_root(@snapshots, a) and is_root(@snapshots, b) { a == b }
@@ -46,6 +43,7 @@ pub type Wiring {
 pub fn Wiring.new(snapshots: Map<ControllerId, Snapshot>) -> Wiring fails Problem {
   claim if succeeds { identical(result.snapshots, snapshots) }
   claim if fails problem { has_fault(snapshots, problem) }
+  claim if fails :two_roots(_, _) { has_all_parents(snapshots) }
   claim every ids: List<ControllerId> {
     if is_loop(snapshots, ids) { fails :parent_loop(_) }
   }
@@ -226,6 +224,12 @@ pub spec fn has_fault(snapshots: Map<ControllerId, Snapshot>, problem: Problem) 
     :parent_loop(ids) => is_one_lap(snapshots, ids)
     :unknown_parent(id, parent) => parent_of(snapshots, id) == parent and not snapshots.has(parent)
     :two_roots(a, b) => a != b and is_root(snapshots, a) and is_root(snapshots, b)
+  }
+}
+
+pub spec fn has_all_parents(snapshots: Map<ControllerId, Snapshot>) -> Bool {
+  every _, snapshot in snapshots {
+    if snapshot.parent is some(link) { snapshots.has(link.controller) }
   }
 }
 
