@@ -115,12 +115,45 @@ pub fn route_from(ids: [ControllerId], board: Board, source: Input) -> Route? {
   route
 }
 
+// These hold however the snapshots were fetched, since each kind of lookup gives is_built_from.
+pub proof fn answers_follow_board(tree: Tree, ids: [ControllerId], board: Board, source: Input) {
+  require tree.is_built_from(ids, board)
+
+  // No device is left out, and a line that a controller feeds is never taken for one.
+  claim (tree.route(source) is not none)
+    == (ids.has(source.controller) and every id in ids { board.get(id)?.parent != source })
+  claim tree.sources().has(source) == (tree.route(source) is not none)
+
+  // Nobody is sent along a wire that isn't there.
+  claim if tree.route(source) is some(route) {
+    route.path.first() == source and wiring.is_path(board, route.path)
+  }
+
+  // A device that works is never called masked, and nobody is sent to the wrong mask bit.
+  claim if tree.route(source) is some(route) and route.outcome is :masked(blocker) {
+    route.path.find_where(hop => not is_open(board, hop)) is some(at) and route.path[at] == blocker
+  }
+
+  // A handler is never installed for an interrupt that can't arrive, or at the wrong vector.
+  claim if tree.route(source) is some(route) and vector_of(route) is some(vector) {
+    board.get(source.controller) is some(own)
+      and vector == own.vector_base + source.line
+      and every hop in route.path { is_open(board, hop) }
+  }
+
+  if tree.route(source) is some(route) { route_follows_board(tree, ids, board, route) }
+}
+
 proof fn route_follows_board(tree: Tree, ids: [ControllerId], board: Board, route: Route) {
   require tree.is_built_from(ids, board), tree.is_right(route)
   claim route.path.first() == route.source
   claim wiring.is_path(board, route.path)
   claim if vector_of(route) is not none {
     every hop in route.path { is_open(board, hop) }
+  }
+
+  claim if route.outcome is :masked(blocker) {
+    route.path.find_where(hop => not is_open(board, hop)) is some(at) and route.path[at] == blocker
   }
 
   prove every hop in route.path { ids.has(hop.controller) }
@@ -150,6 +183,13 @@ pub fn two_routes(tree: Tree, a: Input, b: Input) -> (Route, Route)? {
   }
 
   (try tree.route(a), try tree.route(b))
+}
+
+// Nobody is sent to move a vector that no other device is using.
+pub proof fn clashes_are_real(tree: Tree, vector: Vector, source: Input) {
+  claim if tree.clashes.get(vector) is some(group) { group.size > 1 and group[0] != group[1] }
+  claim (tree.clashes.get(vector) is some(group) and group.has(source))
+    == (tree.route(source) is some(route) and route.outcome == :clashing(vector))
 }
 
 spec fn vector_of(route: Route) -> Vector? {
