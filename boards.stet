@@ -2,7 +2,7 @@
 
 import ./ordering { is_loop, parent_of }
 import ./registers { ControllerId, Snapshot }
-import ./wiring { Problem, Wiring, has_all_parents, has_fault, is_root }
+import ./wiring { Problem, has_all_parents, has_fault, is_root }
 
 // What a caller's controllers hold, including any that weren't listed.
 pub type Board = Map<ControllerId, Snapshot>
@@ -67,26 +67,7 @@ pub spec fn is_first_fault(ids: [ControllerId], board: Board, problem: Problem) 
   }
 }
 
-proof fn loop_carries_over(
-  snapshots: Board,
-  ids: [ControllerId],
-  board: Board,
-  chain: [ControllerId],
-) {
-  require is_listed_part(snapshots, ids, board)
-  claim is_loop(snapshots, chain) == is_listed_loop(ids, board, chain)
-
-  prove every id: ControllerId {
-    parent_of(snapshots, id) == if ids.has(id) { parent_of(board, id) } else { none }
-  }
-
-  if is_loop(snapshots, chain) {
-    prove every i, id in chain {
-      parent_of(snapshots, id) == chain[if i + 1 < chain.size { i + 1 } else { 0 }]
-    }
-  }
-}
-
+// A fault in the fetched snapshots is one of the caller's own board.
 pub proof fn fault_carries_over(
   snapshots: Board,
   ids: [ControllerId],
@@ -101,17 +82,5 @@ pub proof fn fault_carries_over(
 
   prove every chain: List<ControllerId> {
     is_loop(snapshots, chain) == is_listed_loop(ids, board, chain)
-  } by {
-    loop_carries_over(snapshots, ids, board, chain)
-  }
-}
-
-pub proof fn soundness_carries_over(checked: Wiring, ids: [ControllerId], board: Board) {
-  require is_listed_part(checked.snapshots, ids, board)
-  require every chain: List<ControllerId> { not is_loop(checked.snapshots, chain) }
-  claim is_sound(ids, board)
-
-  prove every chain: List<ControllerId> { not is_listed_loop(ids, board, chain) } by {
-    loop_carries_over(checked.snapshots, ids, board, chain)
   }
 }

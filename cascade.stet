@@ -94,8 +94,6 @@ pub fn build<E>(ids: [ControllerId], fetch: readonly fn(ControllerId) -> Snapsho
 
   prove every board: Board {
     if answers_match(board) { boards.is_sound(ids, board) }
-  } by {
-    boards.soundness_carries_over(checked, ids, board)
   }
 
   Tree { clashes: find_clashes(checked), wiring: checked }

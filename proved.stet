@@ -5,6 +5,7 @@ import ./cascade { ControllerId, Input, Problem, Route, Snapshot, Tree, Vector }
 import ./ordering
 import ./wiring
 
+// build's claims go by its lookup's answers, and this ties those to the Map.
 fn look_up(ids: [ControllerId], board: Board) -> Tree fails Problem {
   claim cascade.answers_match(board)
 
@@ -42,15 +43,7 @@ pub fn build_from(ids: [ControllerId], board: Board) -> Tree fails Problem {
     if ordering.is_loop(board, chain) and (every id in chain { ids.has(id) }) { fails }
   }
 
-  tree = look_up(ids, board) catch problem {
-    prove cascade.answers_match(board)
-    prove boards.is_first_fault(ids, board, problem)
-    fail problem
-  }
-
-  prove cascade.answers_match(board)
-  prove tree.is_built_from(ids, board)
-  tree
+  look_up(ids, board)
 }
 
 // Real registers. The proofs assume nothing of the answers, so a read may fail, and two reads of
@@ -66,7 +59,8 @@ spec fn bus_holds(board: Board) -> Bool {
   every Bus.registers_of(id) returned answer { answer == board.get(id) }
 }
 
-// board is for the claims alone, which hold whichever one is passed.
+// board is only for the claims, which hold whichever one is passed. No controller is read twice, so
+// every run has a board that the bus holds.
 pub fn build_over_bus(ids: [ControllerId], board: ProofOnly<Board>) -> Tree fails Problem | BusError
     uses Bus {
   // Only listed controllers are read, none of them twice, and none after a read has failed.
@@ -108,8 +102,6 @@ pub fn route_from(ids: [ControllerId], board: Board, source: Input) -> Route? {
   }
 
   tree = look_up(ids, board)
-  prove cascade.answers_match(board)
-  prove tree.is_built_from(ids, board)
   route = try tree.route(source)
   proof if tree.is_built_from(ids, board) { route_follows_board(tree, ids, board, route) }
   route
