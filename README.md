@@ -54,7 +54,7 @@ one nearest the source. `build` fails with a `Problem` if the controllers don't 
 | Problem | Meaning |
 |-|-|
 | `:no_snapshot(id)` | `fetch` returned none for a listed id |
-| `:parent_loop(ids)` | Each of these feeds the next, and the last feeds the first |
+| `:parent_loop(ids)` | Each of these is named once. It feeds the next, and the last feeds the first |
 | `:unknown_parent(id, parent)` | A controller's parent wasn't listed |
 | `:two_roots(a, b)` | More than one controller has no parent |
 
@@ -63,8 +63,13 @@ one nearest the source. `build` fails with a `Problem` if the controllers don't 
 thousands deep, ask for one at a time.
 
 ## What's proved
-- If every listed controller has a snapshot and a parent chain loops, `build` rejects it and names
-  exactly the controllers of a loop. Any other rejection names a fault that's really there.
+- `build` accepts the listed controllers exactly when each has a snapshot, no parent chain loops,
+  every parent is listed, and at most one has no parent. A rejection names a fault that's really
+  there, of the first kind in the table above that applies. For a loop, it names exactly the
+  controllers of one loop, in order and once each.
+- Only listed controllers are fetched, and none twice. The tree holds just the snapshots that
+  `fetch` returned, unchanged. If a read fails, nothing more is read and `build` fails with that
+  same failure.
 - Every source is listed once, and its path follows the snapshots to the one controller that has no
   parent.
 - A source is reported as masked exactly when a mask bit on its path is set, and with the first such
@@ -73,11 +78,19 @@ thousands deep, ask for one at a time.
   `clashes`. Nothing else is reported as a clash.
 - The package's loops end, and its indexes and sums are in range.
 
-The proofs that mention `fetch` are for one that uses no port and can't fail, such as a lookup in a
-Map. The compiler refuses a `fetch` that edits the snapshots, or calls a port's operation that isn't
-`readonly`, apart from basic ones such as logging. It can't check that a host's `readonly` operation
-leaves real hardware alone.
+### Where the proofs stop
+The first two are proved for two kinds of `fetch`, both in proved.stet: a lookup in any Map, and a
+read of a port that may give any answer or fail. The count of reads is proved at that port. Your own
+`fetch` isn't proved to return, or to decode its registers correctly. The tree is of the registers
+as each was read, so if they change during `build`, it may show a state that never held all at once.
 
-Only tested: a `fetch` that fails or reads a port, fetching each id once, the order of the sources,
-which of several faults is reported after a loop is ruled out, the printed text, and speed. The tests
-also compare the package with a plain model.
+That fetching never changes the snapshots isn't a proof, but a check by the compiler. It refuses a
+`fetch` that edits the caller's data, or calls a port's operation that isn't `readonly`, apart from
+basic ones such as logging. It judges a port's call once the provider is known, so in your program,
+and not in a library between it and this one. It can't check that a host's `readonly` operation
+leaves real hardware alone. test/misuse.sh checks that such programs are still refused.
+
+### Only tested
+The order of the reads and of the sources, that a controller has 32 lines, the printed text, and
+speed. The tests also compare the package with a plain model, through both a Map and a port, on
+generated trees and on every wiring of four controllers.
