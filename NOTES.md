@@ -24,5 +24,3 @@
 - An empty list of ids gives a tree with no sources.
 - Several controllers may feed the same line of a parent, and that line's mask bit blocks them all.
 - A vector never wraps: a base of 0xffff_ffff gives line 1 the vector 0x1_0000_0000.
-- Of several faults, a missing snapshot is reported first, then a loop, then a parent that isn't
-  listed, and then a second root.
