@@ -76,7 +76,7 @@ thousands deep, ask for one at a time.
   line. Otherwise its vector is its controller's base plus its line.
 - If two unmasked sources have the same vector, both are `:clashing` and are listed under it in
   `clashes`. Nothing else is reported as a clash.
-- The package's loops end, and its indexes and sums are in range.
+- The package's own code always finishes and never panics, provided that it has enough memory.
 
 ### Where the proofs stop
 The first two are proved for two kinds of `fetch`, both in proved.stet: a lookup in any Map, and a

@@ -4,7 +4,7 @@
 pub module
 
 must be proved
-must only panic explicitly
+must not panic
 must terminate
 
 import ./boards { Board }
