@@ -38,7 +38,8 @@ A controller has 32 input lines, numbered from 0, and an Int for an id. Its `Sna
 | `mask` | 32 bits. If bit n is set, line n is blocked. Set the bits of any lines that a controller lacks |
 | `vector_base` | 32 bits. A source's vector is its own controller's base plus its line |
 
-A *source* is any line that no controller feeds. Check a line number from outside with `Line.of(n)`.
+A *source* is any line that no listed controller feeds. So if you leave a child out of the ids, the
+line that it feeds is taken for a source. Check a line number from outside with `Line.of(n)`.
 
 ## The calls
 | Call | What it gives |
@@ -58,9 +59,12 @@ one nearest the source. `build` fails with a `Problem` if the controllers don't 
 | `:unknown_parent(id, parent)` | A controller's parent wasn't listed |
 | `:two_roots(a, b)` | More than one controller has no parent |
 
+Give your `fetch`'s own failures a type of your own. If it fails with a `Problem`, the compiler
+refuses a `catch` that would have to tell it from `build`'s.
+
 `build` takes time and memory in proportion to the number of controllers, about 0.6 s and 400 MB for
-100,000 with nothing masked. A route costs as much as its path is long, so on a chain that's
-thousands deep, ask for one at a time.
+100,000 with nothing masked. A route costs as much as its path is long, so on a very deep chain, ask
+for one at a time: `routes()` takes about 300 MB at a depth of 1,000, and 3 GB at 3,000.
 
 ## What's proved
 - `build` accepts the listed controllers exactly when each has a snapshot, no parent chain loops,
@@ -82,7 +86,8 @@ thousands deep, ask for one at a time.
 The first two are proved for two kinds of `fetch`, both in proved.stet: a lookup in any Map, and a
 read of a port that may give any answer or fail. The count of reads is proved at that port. Your own
 `fetch` isn't proved to return, or to decode its registers correctly. The tree is of the registers
-as each was read, so if they change during `build`, it may show a state that never held all at once.
+as each was read, so if they change during `build`, it may show a state that never held all at once,
+and a rejection may name a loop that was never there.
 
 That fetching never changes the snapshots isn't a proof, but a check by the compiler. It refuses a
 `fetch` that edits the caller's data, or calls a port's operation that isn't `readonly`, apart from
