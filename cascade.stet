@@ -13,6 +13,7 @@ import ./wiring { Wiring, is_masked, is_path }
 
 pub type ControllerId = registers.ControllerId
 pub type Line = registers.Line
+pub type LineCount = registers.LineCount
 pub type Vector = registers.Vector
 pub type Input = registers.Input
 pub type Snapshot = registers.Snapshot

@@ -157,3 +157,9 @@ test "vectors past the largest base don't wrap around into a clash" {
   expect tree.clashes.is_empty()
   expect tree.route(input(1, 1))?.outcome == :delivered(0x1_0000_0000)
 }
+
+test "a line count runs from 1 to 32, and is 32 if it's left out" {
+  expect LineCount.of(1) == 1 and LineCount.of(32) == 32
+  expect LineCount.of(each(-1, 0, 33)) is none
+  expect Snapshot { parent: none, mask: 0, vector_base: 0 }.line_count == 32
+}

@@ -1,10 +1,11 @@
 // The controller format: what one controller's registers hold, and what they mean for its lines.
 
-// A controller has one input line for each bit of its mask word.
-pub const line_count = 32
+// A controller can have one input line for each bit of its mask word.
+pub const max_lines = 32
 
 pub type ControllerId = Int
-pub type Line = Int where 0 <= it < line_count
+pub type Line = Int where 0 <= it < max_lines
+pub type LineCount = Int where 1 <= it <= max_lines
 
 // This is wider than a vector base, so that adding a line to one never wraps.
 pub type Vector = Int
@@ -24,6 +25,8 @@ pub data Snapshot {
   mask: u32,
   // The vector of line 0.
   vector_base: u32,
+  // The controller has only the lines below this. The other bits of its mask mean nothing.
+  line_count: LineCount = max_lines,
 }
 
 pub fn Snapshot.masks(self, line: Line) -> Bool {

@@ -6,8 +6,8 @@ test "bit 0 is line 0, and bit 31 is line 31" {
 }
 
 test "a bit decides its own line and no other" {
-  bit = each(0..line_count)
-  for line in 0..line_count {
+  bit = each(0..max_lines)
+  for line in 0..max_lines {
     expect with_mask(u32(1) << bit).masks(line) == (line == bit)
     expect with_mask(~(u32(1) << bit)).masks(line) == (line != bit)
   }

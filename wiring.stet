@@ -1,7 +1,7 @@
 // A set of snapshots that is known to form one tree, and the paths through it.
 
 import ./ordering { is_loop, is_one_lap, is_parents_first, parent_of, rank }
-import ./registers { ControllerId, Input, Snapshot, Vector, line_count }
+import ./registers { ControllerId, Input, Snapshot, Vector, max_lines }
 
 // Why a set of controllers doesn't form a tree.
 pub type Problem =
@@ -93,7 +93,7 @@ pub fn Wiring.sources(self) -> List<Input> {
     }
 
     spec before = sources
-    for line in 0..line_count {
+    for line in 0..max_lines {
       invariant every input: Input {
         sources.has(input)
           == (before.has(input)

@@ -1,6 +1,7 @@
 #!/bin/sh
-# Checks that the compiler refuses a user's program if its lookup could change the snapshots. No
-# claim or ordinary test can show that, since each has to compile. It runs in the package's folder.
+# Checks that the compiler refuses a user's program if its lookup could change the snapshots, or if
+# it writes an impossible line count. No claim or ordinary test can show that, since each has to
+# compile. It runs in the package's folder.
 set -eu
 
 mkdir -p tmp
@@ -60,3 +61,9 @@ refused effect-not-allowed '_ = cascade.build([0], acknowledge)'
 # A port that the program answers itself.
 accepted 'with Bus = edit simulator { _ = cascade.build([0], id => Bus.peek(id)) }'
 refused effect-not-allowed 'with Bus = edit simulator { _ = cascade.build([0], acknowledge) }'
+
+# A snapshot's line count.
+fields='parent: none, mask: 0, vector_base: 0'
+accepted "_ = Snapshot { $fields, line_count: cascade.LineCount.of(simulator.board.size) else 32 }"
+refused literal-range "_ = Snapshot { $fields, line_count: 0 }"
+refused literal-range "_ = Snapshot { $fields, line_count: 33 }"
