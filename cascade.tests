@@ -163,3 +163,44 @@ test "a line count runs from 1 to 32, and is 32 if it's left out" {
   expect LineCount.of(each(-1, 0, 33)) is none
   expect Snapshot { parent: none, mask: 0, vector_base: 0 }.line_count == 32
 }
+
+// A PC's two 8259s.
+fn pc_pair(mask: u32 = 0, second_base: u32 = 0x28, fed_line: Line = 2) -> Tree {
+  tree_of([(0, root(mask, 0x20, lines: 8)), (1, child(0, fed_line, mask, second_base, lines: 8))])
+}
+
+test "a PC's pair has 15 sources and no clash, whatever its spare mask bits hold" {
+  tree = pc_pair(mask: u32(each(0, 0xffff_ff00)))
+  first = [0, 1, 3, 4, 5, 6, 7].map(line => input(0, line))
+  expect tree.sources() == first + List.filled_by(8, line => input(1, line))
+  expect tree.routes().all(route => route.outcome is :delivered(_)) and tree.clashes.is_empty()
+  expect tree.routes() == pc_pair().routes()
+  expect tree.route(input(1, 4))
+    == Route { source: input(1, 4), path: [input(1, 4), input(0, 2)], outcome: :delivered(0x2c) }
+  expect tree.route(input(0, 8)) is none and tree.route(input(1, 31)) is none
+}
+
+test "narrow controllers clash on just the lines that they have" {
+  expect pc_pair(second_base: 0x27).clashes == Map.of_pairs([(0x27, [input(0, 7), input(1, 0)])])
+}
+
+test "a pair whose line counts are left out has 32 lines each" {
+  tree = tree_of([
+    (0, Snapshot { parent: none, mask: 0, vector_base: 0x20 }),
+    (1, Snapshot { parent: input(0, 2), mask: 0, vector_base: 0x28 }),
+  ])
+
+  expect tree.sources().size == 63 and tree.clashes.size == 24
+}
+
+test "a child may feed its parent's last line, but none past it" {
+  expect pc_pair(fed_line: 8) fails _
+  tree = pc_pair(fed_line: 7)
+  expect tree.route(input(0, 2))?.outcome == :delivered(0x22)
+  expect tree.route(input(0, 7)) is none
+}
+
+test "a controller with one line has one source" {
+  expect tree_of([(5, root(mask: 0b10, base: 9, lines: 1))]).routes()
+    == [Route { source: input(5, 0), path: [input(5, 0)], outcome: :delivered(9) }]
+}

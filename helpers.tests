@@ -1,14 +1,20 @@
 // Short ways to write a board, for the other tests.
-import ./cascade { ControllerId, Input, Line, Snapshot, Tree }
+import ./cascade { ControllerId, Input, Line, LineCount, Snapshot, Tree }
 
 pub fn input(controller: ControllerId, line: Line) -> Input { Input { controller, line } }
 
-pub fn root(mask: u32 = 0, base: u32 = 0) -> Snapshot {
-  Snapshot { parent: none, mask, vector_base: base }
+pub fn root(mask: u32 = 0, base: u32 = 0, lines: LineCount = 32) -> Snapshot {
+  Snapshot { parent: none, mask, vector_base: base, line_count: lines }
 }
 
-pub fn child(parent: ControllerId, line: Line, mask: u32 = 0, base: u32 = 0) -> Snapshot {
-  Snapshot { parent: input(parent, line), mask, vector_base: base }
+pub fn child(
+  parent: ControllerId,
+  line: Line,
+  mask: u32 = 0,
+  base: u32 = 0,
+  lines: LineCount = 32,
+) -> Snapshot {
+  Snapshot { parent: input(parent, line), mask, vector_base: base, line_count: lines }
 }
 
 pub fn tree_of(board: [(ControllerId, Snapshot)]) -> Tree {
