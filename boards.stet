@@ -2,7 +2,7 @@
 
 import ./ordering { is_loop, parent_of }
 import ./registers { ControllerId, Snapshot }
-import ./wiring { Problem, has_all_parents, has_fault, is_root }
+import ./wiring { Problem, has_all_parents, has_fault, has_line, is_root }
 
 // What a caller's controllers hold, including any that weren't listed.
 pub type Board = Map<ControllerId, Snapshot>
@@ -32,16 +32,27 @@ pub spec fn lists_parents(ids: [ControllerId], board: Board) -> Bool {
   }
 }
 
+pub spec fn has_no_second_root(ids: [ControllerId], board: Board) -> Bool {
+  every a in ids {
+    every b in ids {
+      if is_root(board, a) and is_root(board, b) { a == b }
+    }
+  }
+}
+
+pub spec fn feeds_real_lines(ids: [ControllerId], board: Board) -> Bool {
+  every id in ids {
+    if board.get(id)?.parent is some(link) { has_line(board, link) }
+  }
+}
+
 // The listed controllers form one tree, or there are none.
 pub spec fn is_sound(ids: [ControllerId], board: Board) -> Bool {
   has_snapshots(ids, board)
     and has_no_loop(ids, board)
     and lists_parents(ids, board)
-    and every a in ids {
-      every b in ids {
-        if is_root(board, a) and is_root(board, b) { a == b }
-      }
-    }
+    and has_no_second_root(ids, board)
+    and feeds_real_lines(ids, board)
 }
 
 // The listed controllers really have the problem, and no fault of a kind that's reported before it.
@@ -64,6 +75,13 @@ pub spec fn is_first_fault(ids: [ControllerId], board: Board, problem: Problem) 
       and ids.has(b)
       and is_root(board, a)
       and is_root(board, b)
+    :no_such_line(id, link) => has_snapshots(ids, board)
+      and has_no_loop(ids, board)
+      and lists_parents(ids, board)
+      and has_no_second_root(ids, board)
+      and ids.has(id)
+      and board.get(id)?.parent == link
+      and not has_line(board, link)
   }
 }
 

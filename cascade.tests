@@ -72,6 +72,8 @@ test "a rejection names the controllers" {
   expect "{Problem.parent_loop([2, 3])}" == "the parent chain loops through controllers [2, 3]"
   expect "{Problem.unknown_parent(2, 9)}" == "controller 2 feeds controller 9, which isn't listed"
   expect "{Problem.two_roots(0, 1)}" == "neither controller 0 nor controller 1 has a parent"
+  expect "{Problem.no_such_line(1, input(0, 8))}"
+    == "controller 1 feeds line 8, which controller 0 doesn't have"
 }
 
 // Controller 2 feeds line 5 of controller 1, which feeds line 31 of controller 0.
@@ -194,7 +196,7 @@ test "a pair whose line counts are left out has 32 lines each" {
 }
 
 test "a child may feed its parent's last line, but none past it" {
-  expect pc_pair(fed_line: 8) fails _
+  expect pc_pair(fed_line: 8) fails :no_such_line(1, Input { controller: 0, line: 8 })
   tree = pc_pair(fed_line: 7)
   expect tree.route(input(0, 2))?.outcome == :delivered(0x22)
   expect tree.route(input(0, 7)) is none

@@ -1,7 +1,7 @@
 // Compares the package with a slow model, which is written from the spec and shares no code with
 // it.
 import random
-import ./cascade { ControllerId, Input, Line, Outcome, Route, Snapshot, Tree }
+import ./cascade { ControllerId, Input, Line, LineCount, Outcome, Route, Snapshot, Tree }
 import ./helpers { Bus, FakeBus, child, input, read_tree, root, tree_of }
 
 type Board = List<(ControllerId, Snapshot)>
@@ -34,7 +34,7 @@ fn path_of(board: Board, source: Input) -> List<Input> {
 fn lone_routes(board: Board) -> List<Route> {
   var routes = List<Route>()
   for (id, own) in board {
-    for line in 0..32 {
+    for line in 0..own.line_count {
       source = input(id, line)
       if board.any(entry => entry.1.parent == source) { continue }
       path = path_of(board, source)
@@ -75,19 +75,25 @@ fn expect_agreement(board: Board) {
   for tree in [tree_of(board), tree_over_bus(board)] {
     expect tree.routes() == routes
     expect tree.clashes == clashes
-    expect routes.all(route => tree.route(route.source) == route)
+    for (id, _) in board {
+      for line in 0..32 {
+        source = input(id, line)
+        expect tree.route(source) == routes.first_where(route => route.source == source)
+      }
+    }
   }
 }
 
 // Bases are close together, so that vectors often clash.
-data Attached { parent_pick: u8, line: Line, mask: u32, base: u8 }
+data Attached { parent_pick: u8, line: Line, mask: u32, base: u8, lines: LineCount }
 type Children = List<Attached> where it.size <= 10
 
 test "any tree agrees with the model" (top: Attached, children: Children, seed: u32) {
-  var board: Board = [(0, root(top.mask, top.base))]
+  var board: Board = [(0, root(top.mask, top.base, top.lines))]
   for i, added in children {
-    parent = board[Int(added.parent_pick) % board.size].0
-    board.push((-7 * (i + 1), child(parent, added.line, added.mask, added.base)))
+    (parent, above) = board[Int(added.parent_pick) % board.size]
+    line = added.line % above.line_count
+    board.push((-7 * (i + 1), child(parent, line, added.mask, added.base, added.lines)))
   }
 
   var rng = random.new(seed)
@@ -96,30 +102,43 @@ test "any tree agrees with the model" (top: Attached, children: Children, seed: 
 }
 
 // A parent is one of the four, or 4, which isn't listed, or 5, which stands for having none.
+// Controller n feeds line n. If they're narrow, that's also the last line that it has itself.
 test "every way to wire four controllers is accepted or rejected as the model says" {
+  are_narrow = each(false, true)
   for code in 0..6.pow(4) {
     parents = List.filled_by(4, id => code / 6.pow(id) % 6)
     board: Board = List.filled_by(4, id => {
       mask = ~u32(0b11 << id)
-      (id, if parents[id] == 5 { root(mask) } else { child(parents[id], id, mask) })
+      lines = if are_narrow { id + 1 } else { 32 }
+      (
+        id,
+        if parents[id] == 5 {
+          root(mask, 0, lines)
+        } else {
+          child(parents[id], id, mask, 0, lines)
+        },
+      )
     })
 
     has_loop = board.any(entry => lap_from(board, entry.0) is not none)
     is_tree = not has_loop and not parents.has(4) and parents.count(parent => parent == 5) == 1
+    miswired = [0, 1, 2, 3].first_where(id => are_narrow and parents[id] < id)
     _ = tree_of(board) catch problem {
-      expect not is_tree
+      expect not is_tree or miswired is not none
       expect tree_over_bus(board) fails same and same == problem
       match problem {
         :parent_loop(ids) => expect ids.first() is some(first) and lap_from(board, first) == ids
         :unknown_parent(id, parent) => expect not has_loop and parents[id] == 4 and parent == 4
         :two_roots(a, b) => expect not has_loop and a != b and parents[a] == 5 and parents[b] == 5
+        :no_such_line(id, link) =>
+          expect is_tree and id == miswired and link == input(parents[id], id)
         :no_snapshot(_) => panic("every listed controller has a snapshot")
       }
 
       continue
     }
 
-    expect is_tree
+    expect is_tree and miswired is none
     expect_agreement(board)
   }
 }

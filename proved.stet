@@ -111,14 +111,26 @@ pub fn route_from(ids: [ControllerId], board: Board, source: Input) -> Route? {
 pub proof fn answers_follow_board(tree: Tree, ids: [ControllerId], board: Board, source: Input) {
   require tree.is_built_from(ids, board)
 
-  // No device is left out, and a line that a controller feeds is never taken for one.
+  // No device is left out, and a line that's absent, or that a controller feeds, is never taken for
+  // one.
   claim (tree.route(source) is not none)
-    == (ids.has(source.controller) and every id in ids { board.get(id)?.parent != source })
+    == (ids.has(source.controller)
+      and is_real(board, source)
+      and every id in ids { board.get(id)?.parent != source })
   claim tree.sources().has(source) == (tree.route(source) is not none)
 
   // Nobody is sent along a wire that isn't there.
   claim if tree.route(source) is some(route) {
     route.path.first() == source and wiring.is_path(board, route.path)
+  }
+
+  // Nor to a line that its controller doesn't have, whether by a path or by a clash.
+  claim if tree.route(source) is some(route) {
+    every hop in route.path { is_real(board, hop) }
+  }
+
+  claim every _, group in tree.clashes {
+    if group.has(source) { is_real(board, source) }
   }
 
   // A device that works is never called masked, and nobody is sent to the wrong mask bit.
@@ -156,6 +168,10 @@ proof fn route_follows_board(tree: Tree, ids: [ControllerId], board: Board, rout
 
 proof fn open_means_unmasked(board: Board, hop: Input) {
   claim if board.has(hop.controller) { is_open(board, hop) == not wiring.is_masked(board, hop) }
+}
+
+spec fn is_real(board: Board, input: Input) -> Bool {
+  board.get(input.controller) is some(snapshot) and 0 <= input.line < snapshot.line_count
 }
 
 spec fn is_open(board: Board, hop: Input) -> Bool {

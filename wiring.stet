@@ -12,6 +12,8 @@ pub type Problem =
   | unknown_parent(ControllerId, ControllerId)
   // Two controllers that have no parent. The processor sees only one.
   | two_roots(ControllerId, ControllerId)
+  // A controller, and the line that it feeds, which its parent doesn't have.
+  | no_such_line(ControllerId, Input)
 
 Problem is Shown {
   fn text(self) -> Text {
@@ -20,6 +22,8 @@ Problem is Shown {
       :parent_loop(ids) => "the parent chain loops through controllers {ids}"
       :unknown_parent(id, parent) => "controller {id} feeds controller {parent}, which isn't listed"
       :two_roots(first, second) => "neither controller {first} nor controller {second} has a parent"
+      :no_such_line(id, link) =>
+        "controller {id} feeds line {link.line}, which controller {link.controller} doesn't have"
     }
   }
 }
@@ -208,6 +212,10 @@ pub spec fn is_path(snapshots: Map<ControllerId, Snapshot>, hops: [Input]) -> Bo
   }
 }
 
+pub spec fn has_line(snapshots: Map<ControllerId, Snapshot>, input: Input) -> Bool {
+  snapshots.get(input.controller) is some(snapshot) and input.line < snapshot.line_count
+}
+
 // Whether a line's own bit is set in its controller's mask word.
 pub spec fn is_masked(snapshots: Map<ControllerId, Snapshot>, input: Input) -> Bool {
   snapshots.get(input.controller) is some(snapshot) and (snapshot.mask >> input.line) % 2 == 1
@@ -224,6 +232,7 @@ pub spec fn has_fault(snapshots: Map<ControllerId, Snapshot>, problem: Problem) 
     :parent_loop(ids) => is_one_lap(snapshots, ids)
     :unknown_parent(id, parent) => parent_of(snapshots, id) == parent and not snapshots.has(parent)
     :two_roots(a, b) => a != b and is_root(snapshots, a) and is_root(snapshots, b)
+    :no_such_line(id, link) => snapshots.get(id)?.parent == link and not has_line(snapshots, link)
   }
 }
 
