@@ -10,7 +10,7 @@ import local/cascade { Input, Snapshot }
 
 fn main() {
   board = Map.of_pairs([
-    (0, Snapshot { parent: none, mask: 0b100, vector_base: 0x20 }),
+    (0, Snapshot { parent: none, mask: 0b100, vector_base: 0x20, line_count: 8 }),
     (1, Snapshot { parent: Input { controller: 0, line: 2 }, mask: 0, vector_base: 0x40 }),
   ])
 
@@ -30,16 +30,18 @@ line 4 of controller 1. demo/main.stet tracks down a PC's silent mouse, and
 `stet build demo/main.stet -o tmp/demo` builds it.
 
 ## The format
-A controller has 32 input lines, numbered from 0, and an Int for an id. Its `Snapshot` has:
+A controller has up to 32 input lines, numbered from 0, and an Int for an id. Its `Snapshot` has:
 
 | Field | Meaning |
 |-|-|
 | `parent` | The controller and line that its output feeds, or none for the one that the processor sees |
-| `mask` | 32 bits. If bit n is set, line n is blocked. Set the bits of any lines that a controller lacks |
+| `mask` | 32 bits. If bit n is set, line n is blocked. |
 | `vector_base` | 32 bits. A source's vector is its own controller's base plus its line |
+| `line_count` | From 1 to 32, and 32 if it's left out. The controller has only the lines below it, so give 8 for an 8259. Any other line is no source, and its mask bit means nothing |
 
-A *source* is any line that no listed controller feeds. So if you leave a child out of the ids, the
-line that it feeds is taken for a source. Check a line number from outside with `Line.of(n)`.
+A *source* is any line that a controller has, and that no listed controller feeds. So if you leave a
+child out of the ids, the line that it feeds is taken for a source. Check a line number from outside
+with `Line.of(n)`, and a line count with `LineCount.of(n)`.
 
 ## The calls
 | Call | What it gives |
@@ -58,6 +60,7 @@ one nearest the source. `build` fails with a `Problem` if the controllers don't 
 | `:parent_loop(ids)` | Each of these is named once. It feeds the next, and the last feeds the first |
 | `:unknown_parent(id, parent)` | A controller's parent wasn't listed |
 | `:two_roots(a, b)` | More than one controller has no parent |
+| `:no_such_line(id, input)` | A controller feeds `input`, a line that its parent doesn't have |
 
 Give your `fetch`'s own failures a type of your own. If it fails with a `Problem`, the compiler
 refuses a `catch` that would have to tell it from `build`'s.

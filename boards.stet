@@ -2,7 +2,7 @@
 
 import ./ordering { is_loop, parent_of }
 import ./registers { ControllerId, Snapshot }
-import ./wiring { Problem, has_all_parents, has_fault, has_line, is_root }
+import ./wiring { Problem, has_all_parents, has_fault, has_line, has_one_root_at_most, is_root }
 
 // What a caller's controllers hold, including any that weren't listed.
 pub type Board = Map<ControllerId, Snapshot>
@@ -96,6 +96,10 @@ pub proof fn fault_carries_over(
   require problem is :parent_loop(_)
     or every chain: List<ControllerId> { not is_loop(snapshots, chain) }
   require if problem is :two_roots(_, _) { has_all_parents(snapshots) }
+  require if problem is :no_such_line(_, _) {
+    has_all_parents(snapshots) and has_one_root_at_most(snapshots)
+  }
+
   claim is_first_fault(ids, board, problem)
 
   prove every chain: List<ControllerId> {

@@ -176,8 +176,8 @@ pub fn Tree.routes(self) -> List<Route> {
   @sources().map(source => @trace(source))
 }
 
-// Returns none if the line isn't a source: either a child feeds it, or its controller wasn't
-// listed.
+// Returns none if the line isn't a source: a child feeds it, or its controller doesn't have it or
+// wasn't listed.
 pub fn Tree.route(self, source: Input) -> Route? {
   claim (result is not none) == @wiring.is_source(source)
   claim if result is some(route) { route.source == source and @is_right(route) }

@@ -202,6 +202,13 @@ test "a child may feed its parent's last line, but none past it" {
   expect tree.route(input(0, 7)) is none
 }
 
+test "a line that the parent lacks is the last fault to be reported, even if it's masked" {
+  board = [(0, root(0xffff_ffff, lines: 8)), (1, child(0, 12)), (2, root()), (3, child(99, 0))]
+  expect tree_of(board) fails :unknown_parent(3, 99)
+  expect tree_of(board[..3]) fails :two_roots(0, 2)
+  expect tree_of(board[..2]) fails :no_such_line(1, Input { controller: 0, line: 12 })
+}
+
 test "a controller with one line has one source" {
   expect tree_of([(5, root(mask: 0b10, base: 9, lines: 1))]).routes()
     == [Route { source: input(5, 0), path: [input(5, 0)], outcome: :delivered(9) }]

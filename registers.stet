@@ -29,6 +29,8 @@ pub data Snapshot {
   line_count: LineCount = max_lines,
 }
 
+pub fn Snapshot.has_line(self, line: Line) -> Bool { line < @line_count }
+
 pub fn Snapshot.masks(self, line: Line) -> Bool {
   claim result == ((@mask >> line) % 2 == 1)
 

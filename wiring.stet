@@ -1,7 +1,7 @@
 // A set of snapshots that is known to form one tree, and the paths through it.
 
 import ./ordering { is_loop, is_one_lap, is_parents_first, parent_of, rank }
-import ./registers { ControllerId, Input, Snapshot, Vector, max_lines }
+import ./registers { ControllerId, Input, Snapshot, Vector }
 
 // Why a set of controllers doesn't form a tree.
 pub type Problem =
@@ -38,16 +38,17 @@ pub type Wiring {
   claim is_parents_first(@snapshots, @order)
   claim every id: ControllerId { @order.has(id) == @snapshots.has(id) }
   claim has_all_parents(@snapshots)
-  claim every a, _ in @snapshots {
-    every b, _ in @snapshots {
-      if is_root(@snapshots, a) and is_root(@snapshots, b) { a == b }
-    }
-  }
+  claim has_one_root_at_most(@snapshots)
+  claim has_all_fed_lines(@snapshots)
 
 pub fn Wiring.new(snapshots: Map<ControllerId, Snapshot>) -> Wiring fails Problem {
   claim if succeeds { identical(result.snapshots, snapshots) }
   claim if fails problem { has_fault(snapshots, problem) }
   claim if fails :two_roots(_, _) { has_all_parents(snapshots) }
+  claim if fails :no_such_line(_, _) {
+    has_all_parents(snapshots) and has_one_root_at_most(snapshots)
+  }
+
   claim every ids: List<ControllerId> {
     if is_loop(snapshots, ids) { fails :parent_loop(_) }
   }
@@ -76,13 +77,19 @@ pub fn Wiring.new(snapshots: Map<ControllerId, Snapshot>) -> Wiring fails Proble
     root = id
   }
 
+  for id, snapshot in snapshots {
+    link = snapshot.parent else continue
+    if not snapshots[link.controller].has_line(link.line) { fail :no_such_line(id, link) }
+  }
+
   Wiring { snapshots, order, cascade_lines }
 }
 
 pub fn Wiring.is_source(self, input: Input) -> Bool {
-  claim result == (@snapshots.has(input.controller) and not is_fed(@snapshots, input))
+  claim result == (has_line(@snapshots, input) and not is_fed(@snapshots, input))
 
-  @snapshots.has(input.controller) and not @cascade_lines.has(input)
+  snapshot = @snapshots.get(input.controller) else return false
+  snapshot.has_line(input.line) and not @cascade_lines.has(input)
 }
 
 pub fn Wiring.sources(self) -> List<Input> {
@@ -90,14 +97,14 @@ pub fn Wiring.sources(self) -> List<Input> {
   claim result.all_distinct(input => input)
 
   var sources = List<Input>()
-  for controller, _ in @snapshots {
+  for controller, snapshot in @snapshots {
     invariant sources.all_distinct(input => input)
     invariant every input: Input {
       sources.has(input) == (@is_source(input) and not _rest.has(input.controller))
     }
 
     spec before = sources
-    for line in 0..max_lines {
+    for line in 0..snapshot.line_count {
       invariant every input: Input {
         sources.has(input)
           == (before.has(input)
@@ -197,7 +204,7 @@ proof fn clear_by_steps(wiring: Wiring, input: Input) {
 pub spec fn Wiring.path_from(self, input: Input) -> [Input] {
   decreases rank(@order, input.controller)
   claim result.size > 0 and result[0] == input
-  claim if @snapshots.has(input.controller) { is_path(@snapshots, result) }
+  claim if has_line(@snapshots, input) { is_path(@snapshots, result) }
 
   snapshot = @snapshots.get(input.controller) else return [input]
   link = snapshot.parent else return [input]
@@ -205,10 +212,13 @@ pub spec fn Wiring.path_from(self, input: Input) -> [Input] {
   [input] + @path_from(link)
 }
 
-// Each hop's controller feeds the next hop, and the last is the controller that the processor sees.
+// Each hop is a line that its controller has. That controller feeds the next hop, and the last is
+// the one that the processor sees.
 pub spec fn is_path(snapshots: Map<ControllerId, Snapshot>, hops: [Input]) -> Bool {
   every i, hop in hops {
-    snapshots.get(hop.controller) is some(snapshot) and snapshot.parent == hops.get(i + 1)
+    snapshots.get(hop.controller) is some(snapshot)
+      and hop.line < snapshot.line_count
+      and snapshot.parent == hops.get(i + 1)
   }
 }
 
@@ -239,6 +249,20 @@ pub spec fn has_fault(snapshots: Map<ControllerId, Snapshot>, problem: Problem) 
 pub spec fn has_all_parents(snapshots: Map<ControllerId, Snapshot>) -> Bool {
   every _, snapshot in snapshots {
     if snapshot.parent is some(link) { snapshots.has(link.controller) }
+  }
+}
+
+pub spec fn has_all_fed_lines(snapshots: Map<ControllerId, Snapshot>) -> Bool {
+  every _, snapshot in snapshots {
+    if snapshot.parent is some(link) { has_line(snapshots, link) }
+  }
+}
+
+pub spec fn has_one_root_at_most(snapshots: Map<ControllerId, Snapshot>) -> Bool {
+  every a, _ in snapshots {
+    every b, _ in snapshots {
+      if is_root(snapshots, a) and is_root(snapshots, b) { a == b }
+    }
   }
 }
 

@@ -5,9 +5,6 @@ import cascade { ControllerId, Input, Snapshot }
 const primary = 0
 const secondary = 1
 
-// An 8-line controller masks the 24 lines that it doesn't have.
-const missing_lines: u32 = 0xffff_ff00
-
 const devices: List<(Text, Input)> = [
   ("timer", Input { controller: primary, line: 0 }),
   ("serial port", Input { controller: primary, line: 4 }),
@@ -33,20 +30,24 @@ fn report(title: Str, board: Map<ControllerId, Snapshot>) {
 
 fn main() {
   var board = Map<ControllerId, Snapshot>()
-  board[primary] = Snapshot { parent: none, mask: missing_lines | 0b0000_0100, vector_base: 0x20 }
+  board[primary] = Snapshot { parent: none, mask: 0b0000_0100, vector_base: 0x20, line_count: 8 }
   board[secondary] = Snapshot {
     parent: Input { controller: primary, line: 2 },
-    mask: missing_lines | 0b1110_1111,
+    mask: 0b1110_1111,
     vector_base: 0x20,
+    line_count: 8,
   }
 
   report("As the firmware left it", board)
 
-  board[primary].mask = missing_lines
+  board[primary].mask = 0
   report("With the cascade line unmasked", board)
 
   board[secondary].vector_base = 0x28
   report("With the second controller's vectors moved", board)
+
+  board[secondary].parent = Input { controller: primary, line: 12 }
+  report("With the second controller wired to a line that the first lacks", board)
 
   board[primary].parent = Input { controller: secondary, line: 0 }
   report("With the first controller wired back into the second", board)

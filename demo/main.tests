@@ -17,6 +17,8 @@ test "the mouse is masked, then clashes, and then works" {
       timer: 0:0, vector 0x20
       serial port: 0:4, vector 0x24
       mouse: 1:4 -> 0:2, vector 0x2c
+    With the second controller wired to a line that the first lacks
+      rejected: controller 1 feeds line 12, which controller 0 doesn't have
     With the first controller wired back into the second
       rejected: the parent chain loops through controllers [0, 1]
 
