@@ -62,9 +62,50 @@ test "a tree keeps the registers that were read, even if they then change"
   expect later.route(input(1, 2))?.outcome == :delivered(0x41)
 }
 
-test "reading stops at the first controller that has no snapshot" with Bus = pair_on_a_bus() {
-  expect read_tree([0, 7, 8, 1]) fails :no_snapshot(7)
-  expect Bus.registers_of.calls.map(call => call.args.id) == [0, 7]
+test "reading goes on past a missing snapshot, and doesn't ask for it again"
+    with Bus = pair_on_a_bus() {
+  expect read_tree([0, 7, 8, 7, 1]) fails :no_snapshot(7)
+  expect Bus.registers_of.calls.map(call => call.args.id) == [0, 7, 8, 1]
+}
+
+// Controller 1 feeds a line that controller 2 lacks.
+fn miswired_bus(second: Snapshot) -> FakeBus {
+  FakeBus { board: Map.of_pairs([(1, child(2, 20, lines: 8)), (2, second)]) }
+}
+
+test "a loop is named even if another controller has no snapshot"
+    with Bus = miswired_bus(child(1, 20, lines: 8)) {
+  expect read_tree(each([9, 1, 2], [1, 9, 2], [1, 2, 9])) fails :parent_loop([1, 2])
+}
+
+test "the first missing snapshot is named, ahead of a line that a parent lacks"
+    with Bus = miswired_bus(root(lines: 8)) {
+  expect read_tree([1, 9, 8, 2]) fails :no_snapshot(9)
+  expect Bus.registers_of.calls.map(call => call.args.id) == [1, 9, 8, 2]
+  expect read_tree([1, 2]) fails :no_such_line(1, Input { controller: 2, line: 20 })
+}
+
+test "a listed parent that has no snapshot counts as a missing snapshot" {
+  expect build([1, 0], id => if id == 1 { child(0, 2) } else { none }) fails :no_snapshot(0)
+}
+
+port FaultyBus {
+  registers_of(id: ControllerId) readonly -> Snapshot? fails Unreadable
+}
+
+data BrokenAt { id: ControllerId, board: Map<ControllerId, Snapshot> }
+
+BrokenAt is FaultyBus {
+  fn registers_of(self, id: ControllerId) -> Snapshot? fails Unreadable {
+    if id == @id { fail Unreadable { id } }
+    @board.get(id)
+  }
+}
+
+test "a failed read ends the build at once, even after a missing snapshot"
+    with FaultyBus = BrokenAt { id: 1, board: Map.of_pairs([(2, root())]) } {
+  expect build([9, 1, 2], id => FaultyBus.registers_of(id)) fails Unreadable { id: 1 }
+  expect FaultyBus.registers_of.calls.map(call => call.args.id) == [9, 1]
 }
 
 test "a rejection names the controllers" {
