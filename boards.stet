@@ -18,6 +18,10 @@ pub spec fn has_snapshots(ids: [ControllerId], board: Board) -> Bool {
   every id in ids { board.has(id) }
 }
 
+pub spec fn is_first_missing(ids: [ControllerId], board: Board, id: ControllerId) -> Bool {
+  ids.find_where(listed => not board.has(listed)) is some(at) and ids[at] == id
+}
+
 pub spec fn is_listed_loop(ids: [ControllerId], board: Board, chain: [ControllerId]) -> Bool {
   is_loop(board, chain) and every id in chain { ids.has(id) }
 }
@@ -58,10 +62,8 @@ pub spec fn is_sound(ids: [ControllerId], board: Board) -> Bool {
 // The listed controllers really have the problem, and no fault of a kind that's reported before it.
 pub spec fn is_first_fault(ids: [ControllerId], board: Board, problem: Problem) -> Bool {
   match problem {
-    :no_snapshot(id) => ids.has(id) and not board.has(id)
-    :parent_loop(chain) => has_snapshots(ids, board)
-      and is_listed_loop(ids, board, chain)
-      and chain.all_distinct(id => id)
+    :parent_loop(chain) => is_listed_loop(ids, board, chain) and chain.all_distinct(id => id)
+    :no_snapshot(id) => has_no_loop(ids, board) and is_first_missing(ids, board, id)
     :unknown_parent(id, parent) => has_snapshots(ids, board)
       and has_no_loop(ids, board)
       and ids.has(id)

@@ -1,7 +1,7 @@
 // Compares the package with a slow model, which is written from the spec and shares no code with
 // it.
 import random
-import ./cascade { ControllerId, Input, Line, LineCount, Outcome, Route, Snapshot, Tree }
+import ./cascade { ControllerId, Input, Line, LineCount, Outcome, Problem, Route, Snapshot, Tree }
 import ./helpers { Bus, FakeBus, child, input, read_tree, root, tree_of }
 
 type Board = List<(ControllerId, Snapshot)>
@@ -140,5 +140,62 @@ test "every way to wire four controllers is accepted or rejected as the model sa
 
     expect is_tree and miswired is none
     expect_agreement(board)
+  }
+}
+
+// Returns the first fault of a board that has no loop. The board is the listed controllers that
+// have snapshots, in their order.
+fn first_fault(ids: [ControllerId], board: Board) -> Problem? {
+  for id in ids {
+    if snapshot_of(board, id) is none { return :no_snapshot(id) }
+  }
+
+  links = board.filter_map(((id, own)) => own.parent.map(link => (id, link)))
+  for (id, link) in links {
+    if not ids.has(link.controller) { return :unknown_parent(id, link.controller) }
+  }
+
+  if board.filter(entry => entry.1.parent is none) is [a, b, ..] { return :two_roots(a.0, b.0) }
+  for (id, link) in links {
+    parent = snapshot_of(board, link.controller) else panic("each parent has a snapshot")
+    if link.line >= parent.line_count { return :no_such_line(id, link) }
+  }
+
+  none
+}
+
+// There are few ids, so that repeats and loops are common, and so are several faults at once.
+type FewIds = Int where 0 <= it < 5
+data Wired { id: FewIds, parent: FewIds?, line: Line, lines: LineCount }
+
+test "any ids on any board are each read once, and rejected for their first fault" (
+  ids: List<FewIds>,
+  wired: List<Wired>,
+) {
+  held = Map.of(wired, one => {
+    snapshot = if one.parent is some(parent) {
+      child(parent, one.line, lines: one.lines)
+    } else {
+      root(lines: one.lines)
+    }
+
+    (Int(one.id), snapshot)
+  })
+
+  listed = ids.map(id => Int(id))
+  once_each = Set.of(listed).keys()
+  board: Board = once_each.filter_map(id => held.get(id).map(snapshot => (id, snapshot)))
+  with Bus = FakeBus { board: held } {
+    if board.any(entry => lap_from(board, entry.0) is not none) {
+      expect read_tree(listed) fails :parent_loop(lap)
+        and lap.first() is some(first)
+        and lap_from(board, first) == lap
+    } else if first_fault(listed, board) is some(fault) {
+      expect read_tree(listed) fails problem and problem == fault
+    } else {
+      expect read_tree(listed).sources() == lone_routes(board).map(route => route.source)
+    }
+
+    expect Bus.registers_of.calls.map(call => call.args.id) == once_each
   }
 }

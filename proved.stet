@@ -20,11 +20,9 @@ pub fn build_from(ids: [ControllerId], board: Board) -> Tree fails Problem {
   // Sound wiring is never rejected, and nothing else is accepted.
   claim succeeds == boards.is_sound(ids, board)
 
-  // A loop is reported as one, unless a snapshot is missing.
-  claim if every id in ids { board.has(id) } {
-    every chain: List<ControllerId> {
-      if boards.is_listed_loop(ids, board, chain) { fails :parent_loop(_) }
-    }
+  // A loop is reported as one, whatever else is wrong.
+  claim every chain: List<ControllerId> {
+    if boards.is_listed_loop(ids, board, chain) { fails :parent_loop(_) }
   }
 
   // A controller is never blamed for a snapshot that it has.
@@ -71,6 +69,19 @@ pub fn build_over_bus(ids: [ControllerId], board: ProofOnly<Board>) -> Tree fail
   // Nothing is made up about a controller that wasn't read.
   claim if succeeds {
     every id in ids { Bus.registers_of(id) returned some(_) }
+  }
+
+  // Only a failed read keeps a listed controller from being read, so no fault can hide behind
+  // another.
+  claim if Bus.registers_of never failed _ {
+    every id in ids { Bus.registers_of(id) returned _ }
+  }
+
+  // A loop among the registers that were read is reported as one, whatever else is wrong.
+  claim if bus_holds(board) and Bus.registers_of never failed _ {
+    every chain: List<ControllerId> {
+      if boards.is_listed_loop(ids, board, chain) { fails Problem(:parent_loop(_)) }
+    }
   }
 
   // The tree is of the registers that were read, and a rejection is of a fault that they have.
