@@ -1,14 +1,9 @@
 # Notes
 
-## Open questions about the spec
-- **Should a loop be named even if another controller has no snapshot?** The spec says that the
-  rejection names a controller on the loop, and says nothing of missing snapshots. Reading stops at
-  the first missing one, so if 1 and 2 feed each other and 9 is missing, the rejection names only 9.
-  The alternative is to read the rest, and report a loop among them first.
-
 ## Rules that must always hold
-1. A parent chain that loops is rejected. If its controllers are listed and every listed snapshot
-   can be fetched, the rejection names the controllers of a loop. Sound wiring is never rejected.
+1. A parent chain that loops is rejected. If no read fails and the returned snapshots hold a loop,
+   the rejection names the controllers of a loop, whatever else is wrong. Sound wiring is never
+   rejected.
 2. A source that's masked anywhere on its path gets no vector, and is reported with the first
    controller that blocks it. Every other source gets its vector.
 3. No two unmasked sources share a vector without the clash being reported, and no clash is made up.

@@ -56,11 +56,15 @@ one nearest the source. `build` fails with a `Problem` if the controllers don't 
 
 | Problem | Meaning |
 |-|-|
-| `:no_snapshot(id)` | `fetch` returned none for a listed id |
 | `:parent_loop(ids)` | Each of these is named once. It feeds the next, and the last feeds the first |
+| `:no_snapshot(id)` | `fetch` returned none for a listed id, even if it's a parent. This is the first such id |
 | `:unknown_parent(id, parent)` | A controller's parent wasn't listed |
 | `:two_roots(a, b)` | More than one controller has no parent |
 | `:no_such_line(id, input)` | A controller feeds `input`, a line that its parent doesn't have |
+
+Of several faults, the first in this table is reported. `build` fetches each id once, in the listed
+order, and reads on past a missing snapshot, so that it can't hide a loop among the others. A failure
+of `fetch` ends the build at once.
 
 Give your `fetch`'s own failures a type of your own. If it fails with a `Problem`, the compiler
 refuses a `catch` that would have to tell it from `build`'s.

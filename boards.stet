@@ -7,9 +7,9 @@ import ./wiring { Problem, has_all_parents, has_fault, has_line, has_one_root_at
 // What a caller's controllers hold, including any that weren't listed.
 pub type Board = Map<ControllerId, Snapshot>
 
-// The snapshots are those of the listed controllers, unchanged, and no others.
+// The snapshots are those that the listed controllers have, unchanged, and no others.
 pub spec fn is_listed_part(snapshots: Board, ids: [ControllerId], board: Board) -> Bool {
-  has_snapshots(ids, board) and every id: ControllerId {
+  every id: ControllerId {
     snapshots.get(id) == if ids.has(id) { board.get(id) } else { none }
   }
 }
@@ -94,9 +94,10 @@ pub proof fn fault_carries_over(
   board: Board,
   problem: Problem,
 ) {
-  require is_listed_part(snapshots, ids, board), has_fault(snapshots, problem)
+  require is_listed_part(snapshots, ids, board), has_fault(ids, snapshots, problem)
   require problem is :parent_loop(_)
     or every chain: List<ControllerId> { not is_loop(snapshots, chain) }
+  require problem is :parent_loop(_) | :no_snapshot(_) or every id in ids { snapshots.has(id) }
   require if problem is :two_roots(_, _) { has_all_parents(snapshots) }
   require if problem is :no_such_line(_, _) {
     has_all_parents(snapshots) and has_one_root_at_most(snapshots)

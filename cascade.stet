@@ -83,7 +83,7 @@ pub fn build<E>(ids: [ControllerId], fetch: readonly fn(ControllerId) -> Snapsho
     if answers_match(board) { boards.is_listed_part(snapshots, ids, board) }
   }
 
-  checked = Wiring(snapshots) catch problem {
+  checked = Wiring(ids, snapshots) catch problem {
     prove every board: Board {
       if answers_match(board) { boards.is_first_fault(ids, board, problem) }
     } by {
@@ -100,26 +100,24 @@ pub fn build<E>(ids: [ControllerId], fetch: readonly fn(ControllerId) -> Snapsho
   Tree { clashes: find_clashes(checked), wiring: checked }
 }
 
+// Returns the snapshots that there are. It reads on past a missing one, since the rest may hold a
+// loop.
 fn fetch_all<E>(
   ids: [ControllerId],
   fetch: readonly fn(ControllerId) -> Snapshot? fails E,
-) -> Map<ControllerId, Snapshot> fails Problem | E {
-  claim if fails Problem(problem) {
-    problem is :no_snapshot(id) and ids.has(id) and ask(id) returned none
+) -> Map<ControllerId, Snapshot> fails E {
+  claim if succeeds {
+    every id, snapshot in result { ids.has(id) and ask(id) returned some(snapshot) }
   }
 
   claim if succeeds {
-    every id: ControllerId { result.has(id) == ids.has(id) }
+    every id in ids { result.has(id) or ask(id) returned none }
   }
 
-  claim if succeeds {
-    every id, snapshot in result { ask(id) returned some(snapshot) }
-  }
-
-  var snapshots = Map<ControllerId, Snapshot>()
+  var snapshots = Map<ControllerId, Snapshot>(), missing = Set<ControllerId>()
   for id in ids {
-    if snapshots.has(id) { continue }
-    snapshots[id] = ask(id, fetch) else fail Problem.no_snapshot(id)
+    if snapshots.has(id) or missing.has(id) { continue }
+    if ask(id, fetch) is some(snapshot) { snapshots[id] = snapshot } else { missing.add(id) }
   }
 
   snapshots
@@ -204,7 +202,7 @@ fn Tree.trace(self, source: Input) -> Route {
 
 // The tree has the snapshot of each listed controller, unchanged, and no others.
 pub spec fn Tree.is_built_from(self, ids: [ControllerId], board: Board) -> Bool {
-  boards.is_listed_part(@wiring.snapshots, ids, board)
+  boards.has_snapshots(ids, board) and boards.is_listed_part(@wiring.snapshots, ids, board)
 }
 
 // What the package promises of a route.

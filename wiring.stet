@@ -3,11 +3,12 @@
 import ./ordering { is_loop, is_one_lap, is_parents_first, parent_of, rank }
 import ./registers { ControllerId, Input, Snapshot, Vector }
 
-// Why a set of controllers doesn't form a tree.
+// Why a set of controllers doesn't form a tree. Of several faults, the first kind here is reported.
 pub type Problem =
-  | no_snapshot(ControllerId)
   // Each of these controllers is named once. It feeds the next, and the last feeds the first.
   | parent_loop(List<ControllerId>)
+  // The first listed controller that has no snapshot.
+  | no_snapshot(ControllerId)
   // A controller, and its parent, which wasn't listed.
   | unknown_parent(ControllerId, ControllerId)
   // Two controllers that have no parent. The processor sees only one.
@@ -18,8 +19,8 @@ pub type Problem =
 Problem is Shown {
   fn text(self) -> Text {
     match self {
-      :no_snapshot(id) => "controller {id} has no snapshot"
       :parent_loop(ids) => "the parent chain loops through controllers {ids}"
+      :no_snapshot(id) => "controller {id} has no snapshot"
       :unknown_parent(id, parent) => "controller {id} feeds controller {parent}, which isn't listed"
       :two_roots(first, second) => "neither controller {first} nor controller {second} has a parent"
       :no_such_line(id, link) =>
@@ -41,9 +42,12 @@ pub type Wiring {
   claim has_one_root_at_most(@snapshots)
   claim has_all_fed_lines(@snapshots)
 
-pub fn Wiring.new(snapshots: Map<ControllerId, Snapshot>) -> Wiring fails Problem {
+// snapshots has an entry for each listed controller that has a snapshot.
+pub fn Wiring.new(listed: [ControllerId], snapshots: Map<ControllerId, Snapshot>) -> Wiring
+    fails Problem {
   claim if succeeds { identical(result.snapshots, snapshots) }
-  claim if fails problem { has_fault(snapshots, problem) }
+  claim if fails problem { has_fault(listed, snapshots, problem) }
+  claim (every id in listed { snapshots.has(id) }) or fails :parent_loop(_) | :no_snapshot(_)
   claim if fails :two_roots(_, _) { has_all_parents(snapshots) }
   claim if fails :no_such_line(_, _) {
     has_all_parents(snapshots) and has_one_root_at_most(snapshots)
@@ -57,6 +61,8 @@ pub fn Wiring.new(snapshots: Map<ControllerId, Snapshot>) -> Wiring fails Proble
   prove every ids: List<ControllerId> { not is_loop(snapshots, ids) } by {
     ordering.order_rules_out_loop(snapshots, order, ids)
   }
+
+  if listed.find_where(id => not snapshots.has(id)) is some(at) { fail :no_snapshot(listed[at]) }
 
   var cascade_lines = Set<Input>()
   for id, snapshot in snapshots {
@@ -236,10 +242,15 @@ pub spec fn is_fed(snapshots: Map<ControllerId, Snapshot>, input: Input) -> Bool
 }
 
 // Whether the snapshots really have the problem.
-pub spec fn has_fault(snapshots: Map<ControllerId, Snapshot>, problem: Problem) -> Bool {
+pub spec fn has_fault(
+  listed: [ControllerId],
+  snapshots: Map<ControllerId, Snapshot>,
+  problem: Problem,
+) -> Bool {
   match problem {
-    :no_snapshot(_) => false
     :parent_loop(ids) => is_one_lap(snapshots, ids)
+    :no_snapshot(id) =>
+      listed.find_where(other => not snapshots.has(other)) is some(at) and listed[at] == id
     :unknown_parent(id, parent) => parent_of(snapshots, id) == parent and not snapshots.has(parent)
     :two_roots(a, b) => a != b and is_root(snapshots, a) and is_root(snapshots, b)
     :no_such_line(id, link) => snapshots.get(id)?.parent == link and not has_line(snapshots, link)
