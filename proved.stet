@@ -57,6 +57,14 @@ spec fn bus_holds(board: Board) -> Bool {
   every Bus.registers_of(id) returned answer { answer == board.get(id) }
 }
 
+// As look_up does for a Map, this ties the lookup's answers to the bus.
+fn read_bus(ids: [ControllerId], board: ProofOnly<Board>) -> Tree fails Problem | BusError
+    uses Bus {
+  claim if bus_holds(board) { cascade.answers_match(board) }
+
+  cascade.build(ids, id => Bus.registers_of(id))
+}
+
 // board is only for the claims, which hold whichever one is passed. No controller is read twice, so
 // every run has a board that the bus holds.
 pub fn build_over_bus(ids: [ControllerId], board: ProofOnly<Board>) -> Tree fails Problem | BusError
@@ -99,7 +107,7 @@ pub fn build_over_bus(ids: [ControllerId], board: ProofOnly<Board>) -> Tree fail
   claim every Bus.registers_of failed error { fails BusError(passed_on) and passed_on == error }
   claim if fails BusError(error) { Bus.registers_of failed error }
 
-  cascade.build(ids, id => Bus.registers_of(id))
+  read_bus(ids, board)
 }
 
 // Nobody is told that an interrupt arrives when a mask on its way would stop it.

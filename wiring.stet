@@ -66,10 +66,19 @@ pub fn Wiring.new(listed: [ControllerId], snapshots: Map<ControllerId, Snapshot>
 
   var cascade_lines = Set<Input>()
   for id, snapshot in snapshots {
+    invariant every input in cascade_lines { is_fed(snapshots, input) }
+    invariant every other, child in snapshots {
+      if child.parent is some(link) and not _rest.has(other) {
+        snapshots.has(link.controller) and cascade_lines.has(link)
+      }
+    }
+
     link = snapshot.parent else continue
     if not snapshots.has(link.controller) { fail :unknown_parent(id, link.controller) }
     cascade_lines.add(link)
   }
+
+  prove has_all_parents(snapshots)
 
   var root: ControllerId? = none
   for id, snapshot in snapshots {
