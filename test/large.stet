@@ -1,6 +1,6 @@
 // Runs the package on boards far larger than real ones. Work that was quadratic in the depth, or a
 // recursion along a chain, wouldn't get through these.
-import cascade { ControllerId, Input, Snapshot }
+import cascade { ControllerId, Input, Problem, Snapshot }
 
 const size = 100_000
 
@@ -10,6 +10,11 @@ fn feeding(parent: ControllerId, vector_base: u32) -> Snapshot {
 
 fn check(holds: Bool, what: Str) {
   if not holds { panic("expected {what}") }
+}
+
+fn rejection(ids: [ControllerId], fetch: readonly fn(ControllerId) -> Snapshot?) -> Problem {
+  _ = cascade.build(ids, fetch) catch problem { return problem }
+  panic("expected a rejection")
 }
 
 fn main() {
@@ -26,10 +31,20 @@ fn main() {
   check(star.clashes.size == 32 and star.clashes[1].size == size, "every controller to clash")
   check(star.routes().size == 32 * size - 1, "a route for every source")
 
-  _ = cascade.build(ids, id => feeding((id + 1) % size, 0)) catch :parent_loop(members) {
-    check(members == ids, "the whole ring to be named")
-    return
-  }
+  ring = rejection(ids, id => feeding((id + 1) % size, 0))
+  check(ring == :parent_loop(ids), "the whole ring to be named")
 
-  panic("expected the ring to be rejected")
+  // As many ids again have no snapshot, and they're listed first.
+  absent = List.filled_by(size, id => size + id)
+  hidden = rejection(absent + ids, id => if id < size { feeding((id + 1) % size, 0) } else { none })
+  check(hidden == ring, "the ring to be named ahead of the missing snapshots")
+
+  past_end = Input { controller: size - 2, line: 1 }
+  narrow = rejection(ids, id => {
+    if id == 0 { return Snapshot { ..top, line_count: 1 } }
+    if id == size - 1 { return Snapshot { ..top, parent: past_end } }
+    Snapshot { ..feeding(id - 1, 0), line_count: 1 }
+  })
+
+  check(narrow == :no_such_line(size - 1, past_end), "the last link of a narrow chain to be named")
 }
