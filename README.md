@@ -35,7 +35,7 @@ A controller has up to 32 input lines, numbered from 0, and an Int for an id. It
 | Field | Meaning |
 |-|-|
 | `parent` | The controller and line that its output feeds, or none for the one that the processor sees |
-| `mask` | 32 bits. If bit n is set, line n is blocked. |
+| `mask` | 32 bits. If bit n is set, line n is blocked |
 | `vector_base` | 32 bits. A source's vector is its own controller's base plus its line |
 | `line_count` | From 1 to 32, and 32 if it's left out. The controller has only the lines below it, so give 8 for an 8259. Any other line is no source, and its mask bit means nothing |
 
@@ -75,14 +75,16 @@ for one at a time: `routes()` takes about 300 MB at a depth of 1,000, and 3 GB a
 
 ## What's proved
 - `build` accepts the listed controllers exactly when each has a snapshot, no parent chain loops,
-  every parent is listed, and at most one has no parent. A rejection names a fault that's really
-  there, of the first kind in the table above that applies. For a loop, it names exactly the
-  controllers of one loop, in order and once each.
+  every parent is listed, at most one has no parent, and each child feeds a line that its parent
+  has. A rejection names a fault that's really there, of the first kind in the table above that
+  applies. So if no read fails, a loop among the returned snapshots is named whatever else is wrong:
+  exactly the controllers of one loop, in order and once each. Of several missing snapshots, the
+  first listed is named.
 - Only listed controllers are fetched, and none twice. The tree holds just the snapshots that
   `fetch` returned, unchanged. If a read fails, nothing more is read and `build` fails with that
-  same failure.
+  same failure. Otherwise every listed controller is fetched.
 - Every source is listed once, and its path follows the snapshots to the one controller that has no
-  parent.
+  parent. A line that a controller doesn't have is never a source, on a path or in a clash.
 - A source is reported as masked exactly when a mask bit on its path is set, and with the first such
   line. Otherwise its vector is its controller's base plus its line.
 - If two unmasked sources have the same vector, both are `:clashing` and are listed under it in
@@ -103,6 +105,7 @@ and not in a library between it and this one. It can't check that a host's `read
 leaves real hardware alone. test/misuse.sh checks that such programs are still refused.
 
 ### Only tested
-The order of the reads and of the sources, that a controller has 32 lines, the printed text, and
-speed. The tests also compare the package with a plain model, through both a Map and a port, on
-generated trees and on every wiring of four controllers.
+The order of the reads and of the sources, a line count's range and default, which controllers are
+named when several have a wrong parent or none, the printed text, and speed. The tests also compare
+the package with a plain model, through both a Map and a port, on generated trees and on every way to
+give four controllers their parents. Generated boards with missing snapshots go through the port.
