@@ -118,6 +118,6 @@ proof fn ranks_fall(
 
   if at > 0 {
     ranks_fall(snapshots, order, ids, at - 1)
-    parent_ranks_lower(snapshots, order, ids[at - 1])
+    parent_ranks_lower(snapshots, order, ids[at - 1])  // The last link lowers the rank again.
   }
 }

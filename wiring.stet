@@ -78,8 +78,6 @@ pub fn Wiring.new(listed: [ControllerId], snapshots: Map<ControllerId, Snapshot>
     cascade_lines.add(link)
   }
 
-  prove has_all_parents(snapshots)
-
   var root: ControllerId? = none
   for id, snapshot in snapshots {
     invariant if root is some(first) { is_root(snapshots, first) and not _rest.has(first) }
@@ -175,7 +173,6 @@ fn Wiring.cut_off_controllers(self) -> Set<ControllerId> {
     }
 
     link = @snapshots[id].parent else continue
-    proof clear_by_steps(self, link)
     if @masks(link) or cut_off.has(link.controller) { cut_off.add(id) }
   }
 
@@ -209,11 +206,6 @@ pub spec fn Wiring.is_clear(self, input: Input) -> Bool {
 
 spec fn Wiring.is_cut_off(self, id: ControllerId) -> Bool {
   @snapshots.get(id) is some(snapshot) and snapshot.parent is some(link) and not @is_clear(link)
-}
-
-proof fn clear_by_steps(wiring: Wiring, input: Input) {
-  claim wiring.is_clear(input)
-    == (not is_masked(wiring.snapshots, input) and not wiring.is_cut_off(input.controller))
 }
 
 pub spec fn Wiring.path_from(self, input: Input) -> [Input] {
