@@ -63,8 +63,8 @@ one nearest the source. `build` fails with a `Problem` if the controllers don't 
 | `:no_such_line(id, input)` | A controller feeds `input`, a line that its parent doesn't have |
 
 Of several faults, the first in this table is reported. `build` fetches each id once, in the listed
-order, and reads on past a missing snapshot, so that it can't hide a loop among the others. A failure
-of `fetch` ends the build at once.
+order, and reads on past a missing snapshot, so that it can't hide a loop among the others. A
+failure of `fetch` ends the build at once.
 
 Give your `fetch`'s own failures a type of your own. If it fails with a `Problem`, the compiler
 refuses a `catch` that would have to tell it from `build`'s.
@@ -107,5 +107,5 @@ leaves real hardware alone. test/misuse.sh checks that such programs are still r
 ### Only tested
 The order of the reads and of the sources, a line count's range and default, which controllers are
 named when several have a wrong parent or none, the printed text, and speed. The tests also compare
-the package with a plain model, through both a Map and a port, on generated trees and on every way to
-give four controllers their parents. Generated boards with missing snapshots go through the port.
+the package with a plain model, through both a Map and a port, on generated trees and on every way
+to give four controllers their parents. Generated boards with missing snapshots go through the port.
