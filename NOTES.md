@@ -11,6 +11,13 @@
    way to the controller that the processor sees.
 5. Fetching snapshots never changes them.
 6. A line that a controller doesn't have never shows up as a source, on a path or in a clash.
+7. After a plan's writes, the live sources are exactly those that were live, with those turned on
+   and without those turned off. A source is live if nothing on its path is masked.
+8. It's safe to stop after any write of a plan. A source that's masked both before and after is
+   never live, one that's live both before and after is never masked, and a source being turned off
+   is never live together with one that the plan makes live.
+9. A plan's tree is the one that its writes produce, and no clash that they make goes unreported.
+10. Planning fetches nothing, writes to no hardware, and leaves the tree as it is.
 
 ## Other rules
 - An id that's listed more than once counts once, and is fetched once.
@@ -18,3 +25,5 @@
 - Several controllers may feed the same line of a parent, and that line's mask bit blocks them all.
 - If several children feed lines that their parents lack, the first listed is named.
 - A vector never wraps: a base of 0xffff_ffff gives line 1 the vector 0x1_0000_0000.
+- A write prints as `1: 0xff to 0xef`. Each word has at least two digits, and no underscores.
+- A clash that gains a source is a new clash. One that only loses a source isn't.
