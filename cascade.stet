@@ -1,5 +1,5 @@
 // Builds a tree of cascaded interrupt controllers from register snapshots, and works out where each
-// source's interrupt goes.
+// source's interrupt goes. It also plans the mask writes that turn sources on and off.
 
 pub module
 
@@ -8,6 +8,7 @@ must not panic
 must terminate
 
 import ./boards { Board }
+import ./planning
 import ./registers
 import ./wiring { Wiring, is_masked, is_path }
 
@@ -18,6 +19,8 @@ pub type Vector = registers.Vector
 pub type Input = registers.Input
 pub type Snapshot = registers.Snapshot
 pub type Problem = wiring.Problem
+pub type Write = registers.Write
+pub type Refusal = planning.Refusal
 
 pub type Outcome =
   // It reaches the processor, and no other source does with this vector.
@@ -56,6 +59,14 @@ pub type Tree {
   pub readonly clashes: Map<Vector, List<Input>>,
 }
   claim lists_clashes(@wiring, @clashes)
+
+// What to write to turn some sources on and others off, and what comes of it.
+pub data Plan {
+  // Make these in order.
+  writes: List<Write>,
+  // The tree once all of the writes are made.
+  tree: Tree,
+}
 
 // Fetches each listed controller's snapshot, once, and builds their tree. fetch returns none for a
 // controller that it doesn't know, and a failure of its own passes through to the caller.
@@ -198,6 +209,15 @@ fn Tree.trace(self, source: Input) -> Route {
     path,
     outcome: if @clashes.has(vector) { :clashing(vector) } else { :delivered(vector) },
   }
+}
+
+// Plans the writes that turn these sources off, and leave every other source live or masked as it
+// is. It writes nothing itself.
+pub fn Tree.plan(self, turn_off: [Input] = []) -> Plan fails Refusal {
+  planning.check_lists(@wiring, turn_off)
+  live = Set.of(@wiring.unmasked_sources())
+  (writes, after) = planning.plan_writes(@wiring, live, turn_off)
+  Plan { writes, tree: Tree { clashes: find_clashes(after), wiring: after } }
 }
 
 // The tree has the snapshot of each listed controller, unchanged, and no others.

@@ -37,8 +37,27 @@ pub fn Snapshot.masks(self, line: Line) -> Bool {
   (@mask & (u32(1) << line)) != 0
 }
 
+// Returns the snapshot with one line's mask bit set or cleared.
+pub fn Snapshot.with_bit(self, line: Line, is_set: Bool) -> Snapshot {
+  bit = u32(1) << line
+  Snapshot { ..self, mask: if is_set { @mask | bit } else { @mask & ~bit } }
+}
+
 pub fn Snapshot.vector(self, line: Line) -> Vector {
   claim result == @vector_base + line
 
   Int(@vector_base) + line
+}
+
+// A write of one controller's whole mask word.
+pub data Write {
+  controller: ControllerId,
+  // The word that the controller holds just before the write.
+  before: u32,
+  // The word to write.
+  after: u32,
+}
+
+Write is Shown {
+  fn text(self) -> Text { "{@controller}: 0x{@before.hex(2)} to 0x{@after.hex(2)}" }
 }

@@ -17,3 +17,15 @@ test "a vector is the base plus the line, and never wraps" {
   expect Snapshot { parent: none, mask: 0, vector_base: 0x28 }.vector(4) == 0x2c
   expect Snapshot { parent: none, mask: 0, vector_base: 0xffff_ffff }.vector(1) == 0x1_0000_0000
 }
+
+test "setting or clearing a bit leaves the others alone" {
+  expect with_mask(0xabcd_0000).with_bit(4, true) == with_mask(0xabcd_0010)
+  expect with_mask(0xabcd_0000).with_bit(31, false) == with_mask(0x2bcd_0000)
+  expect with_mask(0b01).with_bit(0, true).with_bit(1, false) == with_mask(0b01)
+}
+
+test "a write prints its words in hexadecimal" {
+  expect "{Write { controller: 10, before: 4, after: 0 }}" == "10: 0x04 to 0x00"
+  expect "{Write { controller: 1, before: 0xabcd_0000, after: 0xabcd_00ef }}"
+    == "1: 0xabcd0000 to 0xabcd00ef"
+}

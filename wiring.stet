@@ -98,6 +98,18 @@ pub fn Wiring.new(listed: [ControllerId], snapshots: Map<ControllerId, Snapshot>
   Wiring { snapshots, order, cascade_lines }
 }
 
+// Returns the same wiring, with the mask bits of these lines set or cleared.
+pub fn Wiring.with_bits(self, lines: Set<Input>, is_set: Bool) -> Wiring {
+  require every input in lines { @snapshots.has(input.controller) }
+
+  var snapshots = @snapshots
+  for input in lines {
+    snapshots[input.controller] = snapshots[input.controller].with_bit(input.line, is_set)
+  }
+
+  Wiring { snapshots, order: @order, cascade_lines: @cascade_lines }
+}
+
 pub fn Wiring.is_source(self, input: Input) -> Bool {
   claim result == (has_line(@snapshots, input) and not is_fed(@snapshots, input))
 
