@@ -211,12 +211,12 @@ fn Tree.trace(self, source: Input) -> Route {
   }
 }
 
-// Plans the writes that turn these sources off, and leave every other source live or masked as it
-// is. It writes nothing itself.
-pub fn Tree.plan(self, turn_off: [Input] = []) -> Plan fails Refusal {
-  planning.check_lists(@wiring, turn_off)
+// Plans the writes that turn these sources on and off, and leave every other source live or masked
+// as it is. A source is live if nothing on its path is masked. It writes nothing itself.
+pub fn Tree.plan(self, turn_on: [Input] = [], turn_off: [Input] = []) -> Plan fails Refusal {
+  planning.check_lists(@wiring, turn_on, turn_off)
   live = Set.of(@wiring.unmasked_sources())
-  (writes, after) = planning.plan_writes(@wiring, live, turn_off)
+  (writes, after) = planning.plan_writes(@wiring, live, turn_on, turn_off)
   Plan { writes, tree: Tree { clashes: find_clashes(after), wiring: after } }
 }
 

@@ -1,32 +1,95 @@
 // Works out which mask bits to change, and the writes that change them.
 
-import ./registers { Input, Write }
+import ./registers { ControllerId, Input, Write }
 import ./wiring { Wiring }
 
-// Why there's no plan.
+// Why there's no plan. Of several faults, the first kind here is reported.
 pub type Refusal =
-  // The first line that isn't a source.
+  // The first line that isn't a source, taking the list to turn on first.
   | not_a_source(Input)
+  // The first source to turn on that's also to be turned off.
+  | in_both_lists(Input)
 
 Refusal is Shown {
   fn text(self) -> Text {
     match self {
       :not_a_source(input) => "line {input} isn't a source"
+      :in_both_lists(source) => "source {source} is to be turned both on and off"
     }
   }
 }
 
-pub fn check_lists(wiring: Wiring, turn_off: [Input]) fails Refusal {
-  for input in turn_off {
-    if not wiring.is_source(input) { fail :not_a_source(input) }
+pub fn check_lists(wiring: Wiring, turn_on: [Input], turn_off: [Input]) fails Refusal {
+  if turn_on.find_where(input => not wiring.is_source(input)) is some(at) {
+    fail :not_a_source(turn_on[at])
+  }
+
+  if turn_off.find_where(input => not wiring.is_source(input)) is some(at) {
+    fail :not_a_source(turn_off[at])
+  }
+
+  unwanted = Set.of(turn_off)
+  if turn_on.find_where(source => unwanted.has(source)) is some(at) {
+    fail :in_both_lists(turn_on[at])
   }
 }
 
 // Returns the writes, and the wiring that they leave. live is the sources that nothing masks.
-pub fn plan_writes(before: Wiring, live: Set<Input>, turn_off: [Input]) -> (List<Write>, Wiring) {
-  to_set = Set.of(turn_off.filter(source => live.has(source)))
-  after = before.with_bits(to_set, true)
-  (writes_between(before, after), after)
+pub fn plan_writes(
+  before: Wiring,
+  live: Set<Input>,
+  turn_on: [Input],
+  turn_off: [Input],
+) -> (List<Write>, Wiring) {
+  to_clear = lines_on_paths(before, turn_on)
+  var to_set = bystander_gates(before, live, to_clear)
+  to_set.extend(turn_off.filter(source => live.has(source)))
+
+  // Every bit is set before any is cleared, which is what makes it safe to stop after any write.
+  halfway = before.with_bits(to_set, true)
+  after = halfway.with_bits(to_clear, false)
+  (writes_between(before, halfway) + writes_between(halfway, after), after)
+}
+
+// A climb stops where it meets an earlier one. Whole paths would take quadratic time on a deep
+// chain.
+fn lines_on_paths(wiring: Wiring, sources: [Input]) -> Set<Input> {
+  var lines = Set<Input>()
+  for source in sources {
+    var next: Input? = source
+    while next is some(hop) and not lines.has(hop) {
+      lines.add(hop)
+      next = wiring.snapshots[hop.controller].parent
+    }
+  }
+
+  lines
+}
+
+// Returns the gate of each source that clearing these lines would make live, though it isn't one of
+// them. A source's gate is the line on its path that's nearest the processor and isn't to be
+// cleared.
+fn bystander_gates(before: Wiring, live: Set<Input>, to_clear: Set<Input>) -> Set<Input> {
+  above = gates_above(before, to_clear)
+  var gates = Set<Input>()
+  for source in before.with_bits(to_clear, false).unmasked_sources() {
+    if live.has(source) or to_clear.has(source) { continue }
+    gates.add(above.get(source.controller) else source)
+  }
+
+  gates
+}
+
+// Returns the gate of each controller's output. One that feeds the processor, or a line that's to
+// be cleared, has none.
+fn gates_above(wiring: Wiring, to_clear: Set<Input>) -> Map<ControllerId, Input> {
+  var gates = Map<ControllerId, Input>()
+  for id in wiring.order {
+    link = wiring.snapshots[id].parent else continue
+    if not to_clear.has(link) { gates[id] = gates.get(link.controller) else link }
+  }
+
+  gates
 }
 
 // Returns a write for each controller whose mask word differs, in the order of the listed ids.

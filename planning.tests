@@ -14,6 +14,10 @@ fn answer_alike(a: Tree, b: Tree) -> Bool {
   a.routes() == b.routes() and a.clashes.entry_list() == b.clashes.entry_list()
 }
 
+fn live_count(tree: Tree) -> Int {
+  tree.routes().count(route => route.outcome is not :masked(_))
+}
+
 const mouse = input(1, 4)
 
 test "a live source is turned off by its own bit, and the first tree stays as it was" {
@@ -33,13 +37,84 @@ test "turning off a source that's masked further up writes nothing" {
   expect tree_of(pair(0x04, 0x00)).plan(turn_off: [mouse]).writes.is_empty()
 }
 
+test "every mask on a source's path is cleared, and a plan's tree can be planned from" {
+  tree = tree_of(pair(0x04, 0xff))
+  plan = tree.plan(turn_on: [mouse])
+  expect plan.writes == [write(0, 0x04, 0x00), write(1, 0xff, 0xef)]
+  expect plan.tree.route(mouse)?.outcome == :delivered(0x2c)
+  expect tree.route(mouse)?.outcome == :masked(mouse)
+  expect plan.tree.plan(turn_on: [mouse]).writes.is_empty()
+  expect plan.tree.plan(turn_off: [mouse]).writes == [write(1, 0xef, 0xff)]
+}
+
+test "bystanders are masked before anything is cleared, whether or not they're listed" {
+  tree = tree_of(pair(0x04, 0x10))
+  plan = tree.plan([mouse], if each(false, true) { [input(1, 0)] } else { [] })
+  expect plan.writes == [write(1, 0x10, 0xff), write(0, 0x04, 0x00), write(1, 0xff, 0xef)]
+  expect live_count(tree) == 7 and live_count(plan.tree) == 8
+}
+
+test "the bits of lines that a controller lacks are written back as they were read" {
+  expect tree_of(pair(0xffff_ff04, 0xabcd_0000)).plan([mouse]).writes
+    == [write(1, 0xabcd_0000, 0xabcd_00ef), write(0, 0xffff_ff04, 0xffff_ff00)]
+}
+
+// Controller 2 feeds line 3 of the pair's second.
+fn with_branch(mask: u32) -> Tree {
+  tree_of(pair(0x04, 0xe7) + [(2, child(1, 3, mask, 0x30, lines: 8))])
+}
+
+test "one bit holds back a whole branch of bystanders" {
+  expect with_branch(0x00).plan([mouse]).writes == [write(1, 0xe7, 0xef), write(0, 0x04, 0x00)]
+  expect with_branch(0x00).plan([input(2, 0)]).writes
+    == [write(1, 0xe7, 0xf7), write(2, 0x00, 0xfe), write(0, 0x04, 0x00)]
+}
+
+test "a branch that has no bystander is left open" {
+  expect with_branch(0xff).plan([mouse]).writes == [write(0, 0x04, 0x00)]
+}
+
+test "a controller that shares the cleared line has its own bystanders masked" {
+  tree = tree_of(pair(0x04, 0xef) + [(2, child(0, 2, 0x01, 0x30, lines: 2))])
+  expect tree.plan([mouse]).writes == [write(2, 0x01, 0x03), write(0, 0x04, 0x00)]
+}
+
+test "with nothing to change, there are no writes" {
+  tree = tree_of(pair(0x04, 0x00))
+  for plan in [tree.plan([input(0, 0), input(0, 0)], [mouse]), tree.plan([], [])] {
+    expect plan.writes.is_empty() and answer_alike(plan.tree, tree)
+  }
+
+  expect tree_of([]).plan().writes.is_empty()
+}
+
 test "a line that's fed, absent or on an unlisted controller is refused" {
   line = each(input(0, 2), input(0, 8), input(9, 0))
   tree = tree_of(pair(0, 0))
+  expect tree.plan(turn_on: [mouse, line, input(1, 8)]) fails :not_a_source(named) and named == line
   expect tree.plan(turn_off: [mouse, line, input(1, 8)]) fails :not_a_source(named)
     and named == line
 }
 
+test "a line that isn't a source is named first, and then a source that's in both lists" {
+  tree = tree_of(pair(0, 0))
+  expect tree.plan([mouse, input(0, 2)], [mouse, input(0, 8)]) fails :not_a_source(Input {
+    controller: 0,
+    line: 2,
+  })
+
+  expect tree.plan([mouse], [mouse, input(0, 8)]) fails :not_a_source(Input {
+    controller: 0,
+    line: 8,
+  })
+
+  expect tree.plan([mouse, input(0, 1)], [input(0, 1), mouse]) fails :in_both_lists(Input {
+    controller: 1,
+    line: 4,
+  })
+}
+
 test "a refusal names the line" {
   expect "{Refusal.not_a_source(input(0, 2))}" == "line 0:2 isn't a source"
+  expect "{Refusal.in_both_lists(mouse)}" == "source 1:4 is to be turned both on and off"
 }

@@ -31,7 +31,7 @@ Problem is Shown {
 
 pub type Wiring {
   pub readonly snapshots: Map<ControllerId, Snapshot>,
-  order: List<ControllerId>,
+  pub readonly order: List<ControllerId>,
   // The lines that a child's output feeds.
   cascade_lines: Set<Input>,
 }
