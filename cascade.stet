@@ -66,6 +66,9 @@ pub data Plan {
   writes: List<Write>,
   // The tree once all of the writes are made.
   tree: Tree,
+  // Each of that tree's clashes that includes a source which wasn't live before, with all of its
+  // sources.
+  new_clashes: Map<Vector, List<Input>>,
 }
 
 // Fetches each listed controller's snapshot, once, and builds their tree. fetch returns none for a
@@ -217,7 +220,9 @@ pub fn Tree.plan(self, turn_on: [Input] = [], turn_off: [Input] = []) -> Plan fa
   planning.check_lists(@wiring, turn_on, turn_off)
   live = Set.of(@wiring.unmasked_sources())
   (writes, after) = planning.plan_writes(@wiring, live, turn_on, turn_off)
-  Plan { writes, tree: Tree { clashes: find_clashes(after), wiring: after } }
+  clashes = find_clashes(after)
+  new_clashes = clashes.filter((_, sources) => sources.any(source => not live.has(source)))
+  Plan { writes, tree: Tree { wiring: after, clashes }, new_clashes }
 }
 
 // The tree has the snapshot of each listed controller, unchanged, and no others.

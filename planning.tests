@@ -41,7 +41,7 @@ test "every mask on a source's path is cleared, and a plan's tree can be planned
   tree = tree_of(pair(0x04, 0xff))
   plan = tree.plan(turn_on: [mouse])
   expect plan.writes == [write(0, 0x04, 0x00), write(1, 0xff, 0xef)]
-  expect plan.tree.route(mouse)?.outcome == :delivered(0x2c)
+  expect plan.tree.route(mouse)?.outcome == :delivered(0x2c) and plan.new_clashes.is_empty()
   expect tree.route(mouse)?.outcome == :masked(mouse)
   expect plan.tree.plan(turn_on: [mouse]).writes.is_empty()
   expect plan.tree.plan(turn_off: [mouse]).writes == [write(1, 0xef, 0xff)]
@@ -79,10 +79,39 @@ test "a controller that shares the cleared line has its own bystanders masked" {
   expect tree.plan([mouse]).writes == [write(2, 0x01, 0x03), write(0, 0x04, 0x00)]
 }
 
+// The pair with one base for both, and its second controller listed first.
+fn overlapping() -> List<(ControllerId, Snapshot)> {
+  [(1, child(0, 2, 0xff, 0x20, lines: 8)), (0, root(0x00, 0x20, lines: 8))]
+}
+
+test "a clash doesn't stop a plan, and is new only to the plan that makes it" {
+  plan = tree_of(overlapping()).plan([mouse])
+  expect plan.writes == [write(1, 0xff, 0xef)]
+  expect plan.new_clashes == Map.of_pairs([(0x24, [mouse, input(0, 4)])])
+
+  next = plan.tree.plan([input(1, 5)])
+  expect next.new_clashes.keys() == [0x25] and next.tree.clashes.keys() == [0x24, 0x25]
+}
+
+test "a vector is given up before another source takes it" {
+  plan = tree_of(overlapping()).plan([mouse], [input(0, 4)])
+  expect plan.writes == [write(0, 0x00, 0x10), write(1, 0xff, 0xef)]
+  expect plan.new_clashes.is_empty()
+}
+
+test "a clash that gains a source is new, and one that only loses a source isn't" {
+  tree = tree_of(overlapping() + [(2, child(0, 2, 0xef, 0x20, lines: 8))])
+  gained = tree.plan([mouse])
+  expect gained.new_clashes == Map.of_pairs([(0x24, [mouse, input(0, 4), input(2, 4)])])
+
+  lost = gained.tree.plan([mouse], [input(0, 4)])
+  expect lost.new_clashes.is_empty() and lost.tree.clashes[0x24] == [mouse, input(2, 4)]
+}
+
 test "with nothing to change, there are no writes" {
   tree = tree_of(pair(0x04, 0x00))
   for plan in [tree.plan([input(0, 0), input(0, 0)], [mouse]), tree.plan([], [])] {
-    expect plan.writes.is_empty() and answer_alike(plan.tree, tree)
+    expect plan.writes.is_empty() and plan.new_clashes.is_empty() and answer_alike(plan.tree, tree)
   }
 
   expect tree_of([]).plan().writes.is_empty()
