@@ -1,7 +1,9 @@
 // Compares the package with a slow model, which is written from the spec and shares no code with
 // it.
 import random
-import ./cascade { ControllerId, Input, Line, LineCount, Outcome, Problem, Route, Snapshot, Tree }
+import ./cascade {
+  ControllerId, Input, Line, LineCount, Outcome, Problem, Route, Snapshot, Tree, Write,
+}
 import ./helpers { Bus, FakeBus, child, input, read_tree, root, tree_of }
 
 type Board = List<(ControllerId, Snapshot)>
@@ -88,7 +90,7 @@ fn expect_agreement(board: Board) {
 data Attached { parent_pick: u8, line: Line, mask: u32, base: u8, lines: LineCount }
 type Children = List<Attached> where it.size <= 10
 
-test "any tree agrees with the model" (top: Attached, children: Children, seed: u32) {
+fn board_of(top: Attached, children: [Attached], seed: u32) -> Board {
   var board: Board = [(0, root(top.mask, top.base, top.lines))]
   for i, added in children {
     (parent, above) = board[Int(added.parent_pick) % board.size]
@@ -98,7 +100,11 @@ test "any tree agrees with the model" (top: Attached, children: Children, seed: 
 
   var rng = random.new(seed)
   rng.shuffle(edit board)
-  expect_agreement(board)
+  board
+}
+
+test "any tree agrees with the model" (top: Attached, children: Children, seed: u32) {
+  expect_agreement(board_of(top, children, seed))
 }
 
 // A parent is one of the four, or 4, which isn't listed, or 5, which stands for having none.
@@ -197,5 +203,107 @@ test "any ids on any board are each read once, and rejected for their first faul
     }
 
     expect Bus.registers_of.calls.map(call => call.args.id) == once_each
+  }
+}
+
+fn live_sources(board: Board) -> List<Input> {
+  lone_routes(board).filter(route => route.outcome is not :masked(_)).map(route => route.source)
+}
+
+// Returns the writes that set or clear these lines' bits, and makes them.
+fn change_bits(edit board: Board, lines: [Input], is_set: Bool) -> List<Write> {
+  var writes = List<Write>()
+  for edit entry in board {
+    before = entry.1.mask
+    for line in 0..32 {
+      was_set = Int(before) / 2.pow(line) % 2 == 1
+      if lines.has(input(entry.0, line)) and was_set != is_set { entry.1.mask ^= u32(2.pow(line)) }
+    }
+
+    after = entry.1.mask
+    if after != before { writes.push(Write { controller: entry.0, before, after }) }
+  }
+
+  writes
+}
+
+fn writes_for(board: Board, turn_on: [Input], turn_off: [Input]) -> List<Write> {
+  live = live_sources(board)
+  on_paths = turn_on.flat_map(source => path_of(board, source))
+  var cleared = copy board, to_set = turn_off.filter(source => live.has(source))
+  _ = change_bits(edit cleared, on_paths, false)
+  for source in live_sources(cleared) {
+    if live.has(source) or turn_on.has(source) { continue }
+    apart = path_of(board, source).filter(hop => not on_paths.has(hop))
+    to_set.push(apart[apart.size - 1])
+  }
+
+  var changed = copy board
+  setting = change_bits(edit changed, to_set, true)
+  setting + change_bits(edit changed, on_paths, false)
+}
+
+// Makes a plan's writes one at a time, and checks what's live after each.
+fn expect_safe_plan(board: Board, turn_on: [Input], turn_off: [Input]) {
+  plan = tree_of(board).plan(turn_on, turn_off)
+  expect plan.writes == writes_for(board, turn_on, turn_off)
+
+  before = Set.of(live_sources(board))
+  wanted = before.union(Set.of(turn_on)).difference(Set.of(turn_off))
+  var now = copy board
+  for write in plan.writes {
+    edit entry = now.first_where(entry => entry.0 == write.controller) else panic("it's listed")
+    expect entry.1.mask == write.before
+    entry.1.mask = write.after
+
+    live = Set.of(live_sources(now))
+    expect before.union(wanted).has_all(live) and live.has_all(before.intersection(wanted))
+    expect not (live.has_any(Set.of(turn_off)) and live.has_any(wanted.difference(before)))
+  }
+
+  expect Set.of(live_sources(now)) == wanted
+  fresh = tree_of(now)
+  expect plan.tree.routes() == fresh.routes()
+  expect plan.tree.clashes.entry_list() == fresh.clashes.entry_list()
+  expect plan.new_clashes.entry_list()
+    == fresh.clashes.entry_list().filter(clash => not before.has_all(Set.of(clash.value)))
+}
+
+test "any plan agrees with the model, and is safe to stop after any write" (
+  top: Attached,
+  children: Children,
+  seed: u32,
+  on_picks: List<u16>,
+  off_picks: List<u16>,
+) {
+  board = board_of(top, children, seed)
+  sources = lone_routes(board).map(route => route.source)
+  turn_on = on_picks.map(pick => sources[Int(pick) % sources.size])
+  turn_off = off_picks.map(pick => sources[Int(pick) % sources.size])
+  if turn_on.first_where(source => turn_off.has(source)) is some(first) {
+    expect tree_of(board).plan(turn_on, turn_off) fails :in_both_lists(named) and named == first
+  }
+
+  expect_safe_plan(board, turn_on, turn_off.filter(source => not turn_on.has(source)))
+}
+
+// Drawn boards seldom have a long branch that's open all the way, so this tries each state of a
+// small one. Controllers 1, 2 and 3 are a chain below line 0 of the top, which 4 feeds too.
+test "every plan for one or two sources of a small board agrees with the model" {
+  first = each(0..5)
+  for bits in 0..2.pow(8) {
+    board: Board = [
+      (3, child(2, 0, u32(bits % 2), 3, lines: 1)),
+      (1, child(0, 0, u32(bits / 2 % 4), 0, lines: 2)),
+      (0, root(u32(bits / 8 % 4), 0, lines: 2)),
+      (2, child(1, 0, u32(bits / 32 % 4), 2, lines: 2)),
+      (4, child(0, 0, u32(bits / 128), 1, lines: 1)),
+    ]
+
+    sources = lone_routes(board).map(route => route.source)
+    for second in sources {
+      expect_safe_plan(board, [sources[first], second], [])
+      if second != sources[first] { expect_safe_plan(board, [sources[first]], [second]) }
+    }
   }
 }
