@@ -100,7 +100,7 @@ pub fn Wiring.new(listed: [ControllerId], snapshots: Map<ControllerId, Snapshot>
 
 // Returns the same wiring, with the mask bits of these lines set or cleared.
 pub fn Wiring.with_bits(self, lines: Set<Input>, is_set: Bool) -> Wiring {
-  require every input in lines { @snapshots.has(input.controller) }
+  proved require every input in lines { @snapshots.has(input.controller) }
 
   var snapshots = @snapshots
   for input in lines {

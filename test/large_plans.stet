@@ -1,0 +1,67 @@
+// Plans for boards far larger than real ones. Walking each source's whole path, or searching one
+// list for each item of the other, wouldn't get through these.
+import cascade { ControllerId, Input, Snapshot, Tree, Write }
+
+const size = 100_000
+
+fn check(holds: Bool, what: Str) {
+  if not holds { panic("expected {what}") }
+}
+
+// Each controller feeds line 0 of the next, so controller 0 is the deepest. No vector is shared.
+fn chain(mask_of: readonly fn(ControllerId) -> u32) -> Tree {
+  cascade.build(List.filled_by(size, id => id), id => Snapshot {
+    parent: if id == size - 1 { none } else { Input { controller: id + 1, line: 0 } },
+    mask: mask_of(id),
+    vector_base: u32(32 * id),
+  })
+}
+
+fn turn_on_everything() {
+  tree = chain(_ => 0xffff_ffff)
+  plan = tree.plan(turn_on: tree.sources())
+  check(
+    plan.writes
+      == List.filled_by(size, id => Write { controller: id, before: 0xffff_ffff, after: 0 }),
+    "every mask to be cleared",
+  )
+  check(plan.new_clashes.is_empty(), "no clash in the chain")
+}
+
+fn swap_halves() {
+  tree = chain(_ => 0xaaaa_aaaa)
+  sources = tree.sources()
+  plan = tree.plan(sources.filter(s => s.line % 2 == 1), sources.filter(s => s.line % 2 == 0))
+  check(plan.writes.size == 2 * size, "two writes for each controller")
+  check(plan.writes[2 * size - 1].after == 0x5555_5554, "the cascade line to stay open")
+}
+
+fn hold_back_a_chain() {
+  tree = chain(id => if id == size - 1 { 1 } else { 0 })
+  plan = tree.plan(turn_on: [Input { controller: size - 2, line: 1 }])
+  check(
+    plan.writes == [
+      Write { controller: size - 2, before: 0, after: 0xffff_fffd },
+      Write { controller: size - 1, before: 1, after: 0 },
+    ],
+    "one write to hold back the rest of the chain",
+  )
+}
+
+fn clash_everywhere() {
+  star = cascade.build(List.filled_by(size, id => id), id => Snapshot {
+    parent: if id == 0 { none } else { Input { controller: 0, line: 0 } },
+    mask: 0xffff_ffff,
+    vector_base: 0,
+  })
+
+  plan = star.plan(turn_on: star.sources())
+  check(plan.new_clashes.size == 32 and plan.new_clashes[1].size == size, "every source to clash")
+}
+
+fn main() {
+  turn_on_everything()
+  swap_halves()
+  hold_back_a_chain()
+  clash_everywhere()
+}
