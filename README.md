@@ -1,7 +1,8 @@
 # cascade
 A Stet package that finds where an interrupt goes in a cascade of interrupt controllers. Give it the
 controllers' ids and a way to fetch each one's registers. For every source, it gives the path to the
-processor, and either the effective vector or the first mask that blocks it.
+processor, and either the effective vector or the first mask that blocks it. It also plans the mask
+writes that turn sources on and off.
 
 Add it to a project with `stet add DIR local/cascade`, where DIR is this folder.
 
@@ -26,7 +27,7 @@ fn main() {
 ```
 
 Its lines include `0:0 has vector 32` and `[1:4, 0:2] is blocked by controller 0`, where `1:4` is
-line 4 of controller 1. demo/main.stet tracks down a PC's silent mouse, and
+line 4 of controller 1. demo/main.stet tracks down a PC's silent mouse and brings it back, and
 `stet build demo/main.stet -o tmp/demo` builds it.
 
 ## The format
@@ -50,6 +51,7 @@ with `Line.of(n)`, and a line count with `LineCount.of(n)`.
 | `tree.route(source)` | The source's `path` and `outcome`, or none if that line isn't a source |
 | `tree.sources()`, `tree.routes()` | Every source, or its route, in the order of `ids` and then by line |
 | `tree.clashes` | A Map from each vector that unmasked sources share, to those sources |
+| `tree.plan(turn_on, turn_off)` | A `Plan` of the mask writes that turn one list of sources on and the other off. Either list may be left out |
 
 An outcome is `:delivered(vector)`, `:clashing(vector)` or `:masked(line)`. That line is the masked
 one nearest the source. `build` fails with a `Problem` if the controllers don't form one tree:
@@ -72,6 +74,47 @@ refuses a `catch` that would have to tell it from `build`'s.
 `build` takes time and memory in proportion to the number of controllers, about 0.6 s and 400 MB for
 100,000 with nothing masked. A route costs as much as its path is long, so on a very deep chain, ask
 for one at a time: `routes()` takes about 300 MB at a depth of 1,000, and 3 GB at 3,000.
+
+## Turning sources on and off
+A source is *live* if nothing on its path is masked, whether or not it clashes. With the tree above:
+
+```stet
+plan = tree.plan(turn_on: [Input { controller: 1, line: 4 }])
+for write in plan.writes { Console.print("{write}") }
+```
+```text
+1: 0x00 to 0xffffffef
+0: 0x04 to 0x00
+```
+
+The second write lets 1:4 through. The first keeps controller 1's other sources from coming with it.
+Planning fetches nothing, writes nothing and leaves the tree as it is, so making the writes is up to
+you. A `Plan` has:
+
+| Field | Meaning |
+|-|-|
+| `writes` | Each has a `controller`, its mask word just `before` the write, and the whole word to write, `after`. Make them in order. It's safe to stop after any of them |
+| `tree` | The tree after the writes, which you can plan from again |
+| `new_clashes` | That tree's clashes that include a source which wasn't live before, each with all of its sources. A clash doesn't stop a plan, so look here before you write |
+
+The writes that set bits come first, and then those that clear bits. In each group a controller has
+one write at most, in the order of `ids`, and no write leaves a word unchanged. Only these bits change:
+
+- Every set bit on the path of a source to turn on is cleared.
+- A live source to turn off has its own bit set.
+- Any other masked source that the clearing would make live stays masked. Of the lines on its path
+  that are on no turned-on source's path, the one nearest the processor has its bit set.
+
+A repeated source counts once, and it's no fault to turn on a live source or turn off a masked one.
+`plan` fails with a `Refusal` for the first of these that applies:
+
+| Refusal | Meaning |
+|-|-|
+| `:not_a_source(line)` | The first line that isn't a source, taking `turn_on` first |
+| `:in_both_lists(source)` | The first source in `turn_on` that's also in `turn_off` |
+
+`plan` takes time and memory in proportion to the controllers and the two lists, about 2 s and 500 MB
+to turn on every source of a chain 100,000 deep.
 
 ## What's proved
 - `build` accepts the listed controllers exactly when each has a snapshot, no parent chain loops,
