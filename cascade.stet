@@ -217,6 +217,11 @@ fn Tree.trace(self, source: Input) -> Route {
 // Plans the writes that turn these sources on and off, and leave every other source live or masked
 // as it is. A source is live if nothing on its path is masked. It writes nothing itself.
 pub fn Tree.plan(self, turn_on: [Input] = [], turn_off: [Input] = []) -> Plan fails Refusal {
+  claim succeeds == planning.can_plan(@wiring, turn_on, turn_off)
+  claim if fails refusal {
+    planning.is_first_refusal(@wiring, turn_on, turn_off, refusal)
+  }
+
   planning.check_lists(@wiring, turn_on, turn_off)
   live = Set.of(@wiring.unmasked_sources())
   (writes, after) = planning.plan_writes(@wiring, live, turn_on, turn_off)

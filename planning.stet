@@ -1,7 +1,8 @@
 // Works out which mask bits to change, and the writes that change them.
 
+import ./ordering { rank }
 import ./registers { ControllerId, Input, Write }
-import ./wiring { Wiring }
+import ./wiring { Wiring, is_masked }
 
 // Why there's no plan. Of several faults, the first kind here is reported.
 pub type Refusal =
@@ -20,6 +21,9 @@ Refusal is Shown {
 }
 
 pub fn check_lists(wiring: Wiring, turn_on: [Input], turn_off: [Input]) fails Refusal {
+  claim succeeds == can_plan(wiring, turn_on, turn_off)
+  claim if fails refusal { is_first_refusal(wiring, turn_on, turn_off, refusal) }
+
   if turn_on.find_where(input => not wiring.is_source(input)) is some(at) {
     fail :not_a_source(turn_on[at])
   }
@@ -41,6 +45,8 @@ pub fn plan_writes(
   turn_on: [Input],
   turn_off: [Input],
 ) -> (List<Write>, Wiring) {
+  proved require can_plan(before, turn_on, turn_off)
+
   to_clear = lines_on_paths(before, turn_on)
   var to_set = bystander_gates(before, live, to_clear)
   to_set.extend(turn_off.filter(source => live.has(source)))
@@ -54,10 +60,31 @@ pub fn plan_writes(
 // A climb stops where it meets an earlier one. Whole paths would take quadratic time on a deep
 // chain.
 fn lines_on_paths(wiring: Wiring, sources: [Input]) -> Set<Input> {
+  proved require every source in sources { wiring.is_source(source) }
+  claim covers_paths(wiring, sources, result)
+
   var lines = Set<Input>()
-  for source in sources {
+  for at, source in sources {
+    invariant covers_paths(wiring, sources[..at], lines)
+
     var next: Input? = source
     while next is some(hop) and not lines.has(hop) {
+      decreases if next is some(left) { rank(wiring.order, left.controller) + 1 } else { 0 }
+      invariant every done in sources[..at] { lines.has(done) }
+      invariant lines.has(source) or next == source
+      invariant if next is some(line) {
+        wiring.snapshots.has(line.controller) and (line == source or not wiring.is_source(line))
+      }
+
+      invariant every line in lines {
+        wiring.snapshots.has(line.controller)
+          and (sources[..at + 1].has(line) or not wiring.is_source(line))
+          and if wiring.snapshots[line.controller].parent is some(link) {
+            lines.has(link) or next == link
+          }
+      }
+
+      proof ordering.parent_ranks_lower(wiring.snapshots, wiring.order, hop.controller)
       lines.add(hop)
       next = wiring.snapshots[hop.controller].parent
     }
@@ -70,6 +97,9 @@ fn lines_on_paths(wiring: Wiring, sources: [Input]) -> Set<Input> {
 // them. A source's gate is the line on its path that's nearest the processor and isn't to be
 // cleared.
 fn bystander_gates(before: Wiring, live: Set<Input>, to_clear: Set<Input>) -> Set<Input> {
+  proved require every line in to_clear { before.snapshots.has(line.controller) }
+  claim every gate in result { before.snapshots.has(gate.controller) }
+
   above = gates_above(before, to_clear)
   var gates = Set<Input>()
   for source in before.with_bits(to_clear, false).unmasked_sources() {
@@ -83,6 +113,8 @@ fn bystander_gates(before: Wiring, live: Set<Input>, to_clear: Set<Input>) -> Se
 // Returns the gate of each controller's output. One that feeds the processor, or a line that's to
 // be cleared, has none.
 fn gates_above(wiring: Wiring, to_clear: Set<Input>) -> Map<ControllerId, Input> {
+  claim every _, gate in result { wiring.snapshots.has(gate.controller) }
+
   var gates = Map<ControllerId, Input>()
   for id in wiring.order {
     link = wiring.snapshots[id].parent else continue
@@ -94,6 +126,8 @@ fn gates_above(wiring: Wiring, to_clear: Set<Input>) -> Map<ControllerId, Input>
 
 // Returns a write for each controller whose mask word differs, in the order of the listed ids.
 fn writes_between(earlier: Wiring, later: Wiring) -> List<Write> {
+  proved require every id, _ in earlier.snapshots { later.snapshots.has(id) }
+
   var writes = List<Write>()
   for controller, snapshot in earlier.snapshots {
     after = later.snapshots[controller].mask
@@ -103,4 +137,36 @@ fn writes_between(earlier: Wiring, later: Wiring) -> List<Write> {
   }
 
   writes
+}
+
+// Both lists hold only sources, and no source is in both.
+pub spec fn can_plan(wiring: Wiring, turn_on: [Input], turn_off: [Input]) -> Bool {
+  (every input in turn_on { wiring.is_source(input) and not turn_off.has(input) })
+    and every input in turn_off { wiring.is_source(input) }
+}
+
+// The refusal names the first line at fault, and the lists have no fault that's reported before it.
+pub spec fn is_first_refusal(
+  wiring: Wiring,
+  turn_on: [Input],
+  turn_off: [Input],
+  refusal: Refusal,
+) -> Bool {
+  both = turn_on + turn_off
+  match refusal {
+    :not_a_source(named) =>
+      both.find_where(input => not wiring.is_source(input)) is some(at) and both[at] == named
+    :in_both_lists(named) => (every input in both { wiring.is_source(input) })
+      and turn_on.find_where(source => turn_off.has(source)) is some(at)
+      and turn_on[at] == named
+  }
+}
+
+// The lines include these sources and no others, and everything on the way up from any of them.
+spec fn covers_paths(wiring: Wiring, sources: [Input], lines: Set<Input>) -> Bool {
+  (every source in sources { lines.has(source) }) and every line in lines {
+    wiring.snapshots.has(line.controller)
+      and (sources.has(line) or not wiring.is_source(line))
+      and if wiring.snapshots[line.controller].parent is some(link) { lines.has(link) }
+  }
 }

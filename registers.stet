@@ -39,6 +39,12 @@ pub fn Snapshot.masks(self, line: Line) -> Bool {
 
 // Returns the snapshot with one line's mask bit set or cleared.
 pub fn Snapshot.with_bit(self, line: Line, is_set: Bool) -> Snapshot {
+  claim result == Snapshot { ..self, mask: result.mask }
+  claim every other: Line {
+    ((result.mask >> other) % 2 == 1)
+      == if other == line { is_set } else { (@mask >> other) % 2 == 1 }
+  }
+
   bit = u32(1) << line
   Snapshot { ..self, mask: if is_set { @mask | bit } else { @mask & ~bit } }
 }

@@ -101,13 +101,38 @@ pub fn Wiring.new(listed: [ControllerId], snapshots: Map<ControllerId, Snapshot>
 // Returns the same wiring, with the mask bits of these lines set or cleared.
 pub fn Wiring.with_bits(self, lines: Set<Input>, is_set: Bool) -> Wiring {
   proved require every input in lines { @snapshots.has(input.controller) }
+  claim @has_same_wires(result)
+  claim every input: Input {
+    is_masked(result.snapshots, input)
+      == if lines.has(input) { is_set } else { is_masked(@snapshots, input) }
+  }
 
   var snapshots = @snapshots
   for input in lines {
+    invariant differ_only_in_masks(@snapshots, snapshots)
+    invariant every other: Input {
+      is_masked(snapshots, other)
+        == if lines.has(other) and not _rest.has(other) {
+          is_set
+        } else {
+          is_masked(@snapshots, other)
+        }
+    }
+
+    spec earlier = snapshots
     snapshots[input.controller] = snapshots[input.controller].with_bit(input.line, is_set)
+    prove every other: Input {
+      is_masked(snapshots, other) == if other == input { is_set } else { is_masked(earlier, other) }
+    }
   }
 
-  Wiring { snapshots, order: @order, cascade_lines: @cascade_lines }
+  proof masks_leave_wires(@snapshots, snapshots)
+  changed = Wiring { snapshots, order: @order, cascade_lines: @cascade_lines }
+  prove every input: Input { changed.path_from(input) == @path_from(input) } by {
+    masks_leave_path(self, changed, input)
+  }
+
+  changed
 }
 
 pub fn Wiring.is_source(self, input: Input) -> Bool {
@@ -212,6 +237,8 @@ pub spec fn Wiring.delivers(self, input: Input, vector: Int) -> Bool {
     and vector == @snapshots[input.controller].vector_base + input.line
 }
 
+pub spec fn Wiring.is_live(self, input: Input) -> Bool { @is_source(input) and @is_clear(input) }
+
 pub spec fn Wiring.is_clear(self, input: Input) -> Bool {
   every hop in @path_from(input) { not is_masked(@snapshots, hop) }
 }
@@ -229,6 +256,47 @@ pub spec fn Wiring.path_from(self, input: Input) -> [Input] {
   link = snapshot.parent else return [input]
   proof ordering.parent_ranks_lower(@snapshots, @order, input.controller)
   [input] + @path_from(link)
+}
+
+pub spec fn Wiring.has_same_wires(self, other: Wiring) -> Bool {
+  differ_only_in_masks(@snapshots, other.snapshots)
+    and (every input: Input { other.is_source(input) == @is_source(input) })
+    and every input: Input { other.path_from(input) == @path_from(input) }
+}
+
+pub spec fn differ_only_in_masks(
+  a: Map<ControllerId, Snapshot>,
+  b: Map<ControllerId, Snapshot>,
+) -> Bool {
+  every id: ControllerId {
+    if a.get(id) is some(snapshot) {
+      b.get(id) is some(other) and other == Snapshot { ..snapshot, mask: other.mask }
+    } else {
+      not b.has(id)
+    }
+  }
+}
+
+proof fn masks_leave_wires(a: Map<ControllerId, Snapshot>, b: Map<ControllerId, Snapshot>) {
+  require differ_only_in_masks(a, b)
+  claim every id: ControllerId { b.has(id) == a.has(id) }
+  claim every id: ControllerId { parent_of(b, id) == parent_of(a, id) }
+  claim every input: Input { is_fed(b, input) == is_fed(a, input) }
+  claim every input: Input { has_line(b, input) == has_line(a, input) }
+  claim if has_all_parents(a) { has_all_parents(b) }
+  claim if has_one_root_at_most(a) { has_one_root_at_most(b) }
+  claim if has_all_fed_lines(a) { has_all_fed_lines(b) }
+}
+
+proof fn masks_leave_path(a: Wiring, b: Wiring, input: Input) {
+  require differ_only_in_masks(a.snapshots, b.snapshots)
+  decreases rank(a.order, input.controller)
+  claim b.path_from(input) == a.path_from(input)
+
+  if a.snapshots.get(input.controller)?.parent is some(link) {
+    ordering.parent_ranks_lower(a.snapshots, a.order, input.controller)
+    masks_leave_path(a, b, link)
+  }
 }
 
 // Each hop is a line that its controller has. That controller feeds the next hop, and the last is
