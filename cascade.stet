@@ -222,6 +222,10 @@ pub fn Tree.plan(self, turn_on: [Input] = [], turn_off: [Input] = []) -> Plan fa
     planning.is_first_refusal(@wiring, turn_on, turn_off, refusal)
   }
 
+  claim if succeeds {
+    planning.turns(@wiring, turn_on, turn_off, result.tree.wiring)
+  }
+
   planning.check_lists(@wiring, turn_on, turn_off)
   live = Set.of(@wiring.unmasked_sources())
   (writes, after) = planning.plan_writes(@wiring, live, turn_on, turn_off)

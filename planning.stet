@@ -1,8 +1,10 @@
 // Works out which mask bits to change, and the writes that change them.
 
+part proofs/planning
+
 import ./ordering { rank }
 import ./registers { ControllerId, Input, Write }
-import ./wiring { Wiring, is_masked }
+import ./wiring { Wiring, has_line, is_masked }
 
 // Why there's no plan. Of several faults, the first kind here is reported.
 pub type Refusal =
@@ -46,6 +48,8 @@ pub fn plan_writes(
   turn_off: [Input],
 ) -> (List<Write>, Wiring) {
   proved require can_plan(before, turn_on, turn_off)
+  proved require every input: Input { live.has(input) == before.is_live(input) }
+  claim turns(before, turn_on, turn_off, result.1)
 
   to_clear = lines_on_paths(before, turn_on)
   var to_set = bystander_gates(before, live, to_clear)
@@ -54,6 +58,14 @@ pub fn plan_writes(
   // Every bit is set before any is cleared, which is what makes it safe to stop after any write.
   halfway = before.with_bits(to_set, true)
   after = halfway.with_bits(to_clear, false)
+  prove are_right_lines(before, turn_on, turn_off, to_clear, to_set)
+  prove every input: Input {
+    after.is_live(input)
+      == ((before.is_live(input) or turn_on.has(input)) and not turn_off.has(input))
+  } by {
+    live_after_both(before, halfway, after, turn_on, turn_off, to_clear, to_set, input)
+  }
+
   (writes_between(before, halfway) + writes_between(halfway, after), after)
 }
 
@@ -98,12 +110,28 @@ fn lines_on_paths(wiring: Wiring, sources: [Input]) -> Set<Input> {
 // cleared.
 fn bystander_gates(before: Wiring, live: Set<Input>, to_clear: Set<Input>) -> Set<Input> {
   proved require every line in to_clear { before.snapshots.has(line.controller) }
-  claim every gate in result { before.snapshots.has(gate.controller) }
+  proved require every input: Input { live.has(input) == before.is_live(input) }
+  claim every gate in result { is_harmless_gate(before, to_clear, gate) }
+  claim every input: Input {
+    if is_bystander(before, to_clear, input) { result.has(gate_of(before, to_clear, input)) }
+  }
 
   above = gates_above(before, to_clear)
+  unblocked = before.with_bits(to_clear, false).unmasked_sources()
+  prove every input: Input {
+    unblocked.has(input) == (before.is_source(input) and is_freed(before, to_clear, input))
+  }
+
   var gates = Set<Input>()
-  for source in before.with_bits(to_clear, false).unmasked_sources() {
+  for at, source in unblocked {
+    invariant every gate in gates { is_harmless_gate(before, to_clear, gate) }
+    invariant every input in unblocked[..at] {
+      if is_bystander(before, to_clear, input) { gates.has(gate_of(before, to_clear, input)) }
+    }
+
     if live.has(source) or to_clear.has(source) { continue }
+    prove (above.get(source.controller) else source) == gate_of(before, to_clear, source)
+    proof gate_is_harmless(before, to_clear, source)
     gates.add(above.get(source.controller) else source)
   }
 
@@ -113,10 +141,15 @@ fn bystander_gates(before: Wiring, live: Set<Input>, to_clear: Set<Input>) -> Se
 // Returns the gate of each controller's output. One that feeds the processor, or a line that's to
 // be cleared, has none.
 fn gates_above(wiring: Wiring, to_clear: Set<Input>) -> Map<ControllerId, Input> {
-  claim every _, gate in result { wiring.snapshots.has(gate.controller) }
+  claim every id: ControllerId { result.get(id) == gate_above(wiring, to_clear, id) }
 
   var gates = Map<ControllerId, Input>()
-  for id in wiring.order {
+  for at, id in wiring.order {
+    invariant every other: ControllerId {
+      gates.get(other)
+        == if wiring.order[..at].has(other) { gate_above(wiring, to_clear, other) } else { none }
+    }
+
     link = wiring.snapshots[id].parent else continue
     if not to_clear.has(link) { gates[id] = gates.get(link.controller) else link }
   }
@@ -162,11 +195,10 @@ pub spec fn is_first_refusal(
   }
 }
 
-// The lines include these sources and no others, and everything on the way up from any of them.
-spec fn covers_paths(wiring: Wiring, sources: [Input], lines: Set<Input>) -> Bool {
-  (every source in sources { lines.has(source) }) and every line in lines {
-    wiring.snapshots.has(line.controller)
-      and (sources.has(line) or not wiring.is_source(line))
-      and if wiring.snapshots[line.controller].parent is some(link) { lines.has(link) }
+// The live sources are those that were live, with those turned on and without those turned off.
+pub spec fn turns(before: Wiring, turn_on: [Input], turn_off: [Input], after: Wiring) -> Bool {
+  every input: Input {
+    after.is_live(input)
+      == ((before.is_live(input) or turn_on.has(input)) and not turn_off.has(input))
   }
 }

@@ -101,11 +101,7 @@ pub fn Wiring.new(listed: [ControllerId], snapshots: Map<ControllerId, Snapshot>
 // Returns the same wiring, with the mask bits of these lines set or cleared.
 pub fn Wiring.with_bits(self, lines: Set<Input>, is_set: Bool) -> Wiring {
   proved require every input in lines { @snapshots.has(input.controller) }
-  claim @has_same_wires(result)
-  claim every input: Input {
-    is_masked(result.snapshots, input)
-      == if lines.has(input) { is_set } else { is_masked(@snapshots, input) }
-  }
+  claim @changes_to(result, lines, is_set)
 
   var snapshots = @snapshots
   for input in lines {
@@ -256,6 +252,14 @@ pub spec fn Wiring.path_from(self, input: Input) -> [Input] {
   link = snapshot.parent else return [input]
   proof ordering.parent_ranks_lower(@snapshots, @order, input.controller)
   [input] + @path_from(link)
+}
+
+// The other wiring has these lines' bits set or cleared, and is otherwise the same.
+pub spec fn Wiring.changes_to(self, other: Wiring, lines: Set<Input>, is_set: Bool) -> Bool {
+  @has_same_wires(other) and every input: Input {
+    is_masked(other.snapshots, input)
+      == if lines.has(input) { is_set } else { is_masked(@snapshots, input) }
+  }
 }
 
 pub spec fn Wiring.has_same_wires(self, other: Wiring) -> Bool {
