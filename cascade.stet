@@ -10,6 +10,7 @@ must terminate
 import ./boards { Board }
 import ./planning
 import ./registers
+import ./replay
 import ./wiring { Wiring, is_masked, is_path }
 
 pub type ControllerId = registers.ControllerId
@@ -226,12 +227,34 @@ pub fn Tree.plan(self, turn_on: [Input] = [], turn_off: [Input] = []) -> Plan fa
     planning.turns(@wiring, turn_on, turn_off, result.tree.wiring)
   }
 
+  claim if succeeds {
+    replay.produces(@wiring.snapshots, result.writes, result.tree.wiring.snapshots)
+      and replay.each_changes_its_word(@wiring.snapshots, result.writes)
+  }
+
+  claim if succeeds { @lists_new_clashes(result) }
+
   planning.check_lists(@wiring, turn_on, turn_off)
   live = Set.of(@wiring.unmasked_sources())
   (writes, after) = planning.plan_writes(@wiring, live, turn_on, turn_off)
   clashes = find_clashes(after)
-  new_clashes = clashes.filter((_, sources) => sources.any(source => not live.has(source)))
+  new_clashes = find_new_clashes(clashes, live)
   Plan { writes, tree: Tree { wiring: after, clashes }, new_clashes }
+}
+
+fn find_new_clashes(
+  clashes: Map<Vector, List<Input>>,
+  was_live: Set<Input>,
+) -> Map<Vector, List<Input>> {
+  claim every vector: Vector {
+    if clashes.get(vector) is some(group) and (any source in group { not was_live.has(source) }) {
+      result.get(vector) == group
+    } else {
+      not result.has(vector)
+    }
+  }
+
+  clashes.filter((_, sources) => sources.any(source => not was_live.has(source)))
 }
 
 // The tree has the snapshot of each listed controller, unchanged, and no others.
@@ -254,6 +277,19 @@ pub spec fn Tree.is_right(self, route: Route) -> Bool {
       and vector == own_vector
       and @clashes.get(vector) is some(group)
       and group.has(route.source)
+  }
+}
+
+// The new clashes are just those of the plan's tree that have a source which isn't live in this
+// one.
+spec fn Tree.lists_new_clashes(self, plan: Plan) -> Bool {
+  every vector: Vector {
+    if plan.tree.clashes.get(vector) is some(group)
+        and (any source in group { not @wiring.is_live(source) }) {
+      plan.new_clashes.get(vector) == group
+    } else {
+      not plan.new_clashes.has(vector)
+    }
   }
 }
 

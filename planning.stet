@@ -4,7 +4,8 @@ part proofs/planning
 
 import ./ordering { rank }
 import ./registers { ControllerId, Input, Write }
-import ./wiring { Wiring, has_line, is_masked }
+import ./replay
+import ./wiring { Wiring, differ_only_in_masks, has_line, is_masked }
 
 // Why there's no plan. Of several faults, the first kind here is reported.
 pub type Refusal =
@@ -50,6 +51,8 @@ pub fn plan_writes(
   proved require can_plan(before, turn_on, turn_off)
   proved require every input: Input { live.has(input) == before.is_live(input) }
   claim turns(before, turn_on, turn_off, result.1)
+  claim replay.produces(before.snapshots, result.0, result.1.snapshots)
+  claim replay.each_changes_its_word(before.snapshots, result.0)
 
   to_clear = lines_on_paths(before, turn_on)
   var to_set = bystander_gates(before, live, to_clear)
@@ -66,7 +69,12 @@ pub fn plan_writes(
     live_after_both(before, halfway, after, turn_on, turn_off, to_clear, to_set, input)
   }
 
-  (writes_between(before, halfway) + writes_between(halfway, after), after)
+  setting = writes_between(before, halfway)
+  clearing = writes_between(halfway, after)
+  proof replay.pass_produces(before.snapshots, setting, halfway.snapshots)
+  proof replay.pass_produces(halfway.snapshots, clearing, after.snapshots)
+  proof replay.passes_join(before.snapshots, setting, halfway.snapshots, clearing, after.snapshots)
+  (setting + clearing, after)
 }
 
 // A climb stops where it meets an earlier one. Whole paths would take quadratic time on a deep
@@ -159,10 +167,25 @@ fn gates_above(wiring: Wiring, to_clear: Set<Input>) -> Map<ControllerId, Input>
 
 // Returns a write for each controller whose mask word differs, in the order of the listed ids.
 fn writes_between(earlier: Wiring, later: Wiring) -> List<Write> {
-  proved require every id, _ in earlier.snapshots { later.snapshots.has(id) }
+  proved require differ_only_in_masks(earlier.snapshots, later.snapshots)
+  claim replay.is_one_pass(earlier.snapshots, result, later.snapshots)
 
   var writes = List<Write>()
   for controller, snapshot in earlier.snapshots {
+    invariant every write in writes {
+      earlier.snapshots.get(write.controller)?.mask == write.before
+        and later.snapshots.get(write.controller)?.mask == write.after
+        and write.after != write.before
+        and not _rest.has(write.controller)
+    }
+
+    invariant writes.all_distinct(write => write.controller)
+    invariant every id: ControllerId {
+      _rest.has(id)
+        or earlier.snapshots.get(id)?.mask == later.snapshots.get(id)?.mask
+        or replay.has_write(writes, id)
+    }
+
     after = later.snapshots[controller].mask
     if after != snapshot.mask {
       writes.push(Write { controller, before: snapshot.mask, after })

@@ -1,0 +1,113 @@
+// Terms for the claims about what a list of writes does to the controllers.
+
+import ./boards { Board }
+import ./registers { ControllerId, Write }
+import ./wiring { differ_only_in_masks }
+
+// The word that a controller holds once these writes are made.
+pub spec fn mask_after(board: Board, writes: [Write], id: ControllerId) -> u32? {
+  last = writes.last() else return board.get(id)?.mask
+  if last.controller == id { last.after } else { mask_after(board, writes[..writes.size - 1], id) }
+}
+
+// Making the writes turns the first board into the second.
+pub spec fn produces(board: Board, writes: [Write], later: Board) -> Bool {
+  differ_only_in_masks(board, later)
+    and every id: ControllerId { later.get(id)?.mask == mask_after(board, writes, id) }
+}
+
+// Each write is to a controller that's there, has the word that it then holds, and changes it.
+pub spec fn each_changes_its_word(board: Board, writes: [Write]) -> Bool {
+  every at, write in writes {
+    mask_after(board, writes[..at], write.controller) == write.before
+      and write.after != write.before
+  }
+}
+
+// There's one write for each controller whose word differs, and no other.
+pub spec fn is_one_pass(earlier: Board, writes: [Write], later: Board) -> Bool {
+  (every write in writes {
+    earlier.get(write.controller)?.mask == write.before
+      and later.get(write.controller)?.mask == write.after
+      and write.after != write.before
+  })
+    and writes.all_distinct(write => write.controller)
+    and every id: ControllerId {
+      earlier.get(id)?.mask == later.get(id)?.mask or has_write(writes, id)
+    }
+}
+
+pub spec fn has_write(writes: [Write], id: ControllerId) -> Bool {
+  any write in writes { write.controller == id }
+}
+
+// Partway through a pass, each controller holds either its earlier word or its later one.
+proof fn partway(earlier: Board, writes: [Write], later: Board, count: Int, id: ControllerId) {
+  require is_one_pass(earlier, writes, later), 0 <= count <= writes.size
+  claim mask_after(earlier, writes[..count], id)
+    == if has_write(writes[..count], id) { later.get(id)?.mask } else { earlier.get(id)?.mask }
+
+  if count > 0 { partway(earlier, writes, later, count - 1, id) }
+}
+
+pub proof fn pass_produces(earlier: Board, writes: [Write], later: Board) {
+  require is_one_pass(earlier, writes, later), differ_only_in_masks(earlier, later)
+  claim produces(earlier, writes, later)
+  claim each_changes_its_word(earlier, writes)
+
+  prove every id: ControllerId { later.get(id)?.mask == mask_after(earlier, writes, id) } by {
+    partway(earlier, writes, later, writes.size, id)
+  }
+
+  prove every at, write in writes {
+    mask_after(earlier, writes[..at], write.controller) == write.before
+  } by {
+    partway(earlier, writes, later, at, write.controller)
+    prove not has_write(writes[..at], write.controller)
+  }
+}
+
+proof fn carries_on(
+  board: Board,
+  first: [Write],
+  halfway: Board,
+  second: [Write],
+  id: ControllerId,
+) {
+  require produces(board, first, halfway)
+  decreases second.size
+  claim mask_after(board, first + second, id) == mask_after(halfway, second, id)
+
+  if second.size > 0 {
+    carries_on(board, first, halfway, second[..second.size - 1], id)
+    prove (first + second)[..first.size + second.size - 1] == first + second[..second.size - 1]
+  }
+}
+
+pub proof fn passes_join(
+  board: Board,
+  first: [Write],
+  halfway: Board,
+  second: [Write],
+  later: Board,
+) {
+  require produces(board, first, halfway), each_changes_its_word(board, first)
+  require produces(halfway, second, later), each_changes_its_word(halfway, second)
+  claim produces(board, first + second, later)
+  claim each_changes_its_word(board, first + second)
+
+  prove every id: ControllerId { later.get(id)?.mask == mask_after(board, first + second, id) } by {
+    carries_on(board, first, halfway, second, id)
+  }
+
+  prove every at, write in first + second {
+    mask_after(board, (first + second)[..at], write.controller) == write.before
+  } by {
+    if at < first.size {
+      prove (first + second)[..at] == first[..at]
+    } else {
+      prove (first + second)[..at] == first + second[..at - first.size]
+      carries_on(board, first, halfway, second[..at - first.size], write.controller)
+    }
+  }
+}
