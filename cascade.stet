@@ -233,6 +233,11 @@ pub fn Tree.plan(self, turn_on: [Input] = [], turn_off: [Input] = []) -> Plan fa
   }
 
   claim if succeeds { @lists_new_clashes(result) }
+  claim if succeeds {
+    every count in 0..=result.writes.size {
+      planning.is_safe_stop(@wiring, result.writes[..count], turn_off, result.tree.wiring)
+    }
+  }
 
   planning.check_lists(@wiring, turn_on, turn_off)
   live = Set.of(@wiring.unmasked_sources())

@@ -53,6 +53,9 @@ pub fn plan_writes(
   claim turns(before, turn_on, turn_off, result.1)
   claim replay.produces(before.snapshots, result.0, result.1.snapshots)
   claim replay.each_changes_its_word(before.snapshots, result.0)
+  claim every count in 0..=result.0.size {
+    is_safe_stop(before, result.0[..count], turn_off, result.1)
+  }
 
   to_clear = lines_on_paths(before, turn_on)
   var to_set = bystander_gates(before, live, to_clear)
@@ -74,6 +77,14 @@ pub fn plan_writes(
   proof replay.pass_produces(before.snapshots, setting, halfway.snapshots)
   proof replay.pass_produces(halfway.snapshots, clearing, after.snapshots)
   proof replay.passes_join(before.snapshots, setting, halfway.snapshots, clearing, after.snapshots)
+  prove every count in 0..=setting.size + clearing.size {
+    is_safe_stop(before, (setting + clearing)[..count], turn_off, after)
+  } by {
+    stop_is_safe(
+      before, setting, halfway, clearing, after, turn_on, turn_off, to_clear, to_set, count,
+    )
+  }
+
   (setting + clearing, after)
 }
 
@@ -224,4 +235,20 @@ pub spec fn turns(before: Wiring, turn_on: [Input], turn_off: [Input], after: Wi
     after.is_live(input)
       == ((before.is_live(input) or turn_on.has(input)) and not turn_off.has(input))
   }
+}
+
+// It's safe to stop with just these writes made.
+pub spec fn is_safe_stop(before: Wiring, made: [Write], turn_off: [Input], after: Wiring) -> Bool {
+  // A source that ends as it began, whether live or masked, is like that now.
+  (every input: Input {
+    if after.is_live(input) == before.is_live(input) {
+      replay.is_live_after(before, made, input) == before.is_live(input)
+    }
+  })
+    // If a source that wasn't live is live now, every source to turn off is already off.
+    and every input: Input {
+      if replay.is_live_after(before, made, input) and not before.is_live(input) {
+        every source in turn_off { not replay.is_live_after(before, made, source) }
+      }
+    }
 }

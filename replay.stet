@@ -1,13 +1,21 @@
 // Terms for the claims about what a list of writes does to the controllers.
 
 import ./boards { Board }
-import ./registers { ControllerId, Write }
-import ./wiring { differ_only_in_masks }
+import ./registers { ControllerId, Input, Write }
+import ./wiring { Wiring, differ_only_in_masks, is_masked }
 
 // The word that a controller holds once these writes are made.
 pub spec fn mask_after(board: Board, writes: [Write], id: ControllerId) -> u32? {
   last = writes.last() else return board.get(id)?.mask
   if last.controller == id { last.after } else { mask_after(board, writes[..writes.size - 1], id) }
+}
+
+// Whether a line is a source that nothing masks once these writes are made.
+pub spec fn is_live_after(wiring: Wiring, writes: [Write], input: Input) -> Bool {
+  wiring.is_source(input) and every hop in wiring.path_from(input) {
+    mask_after(wiring.snapshots, writes, hop.controller) is some(mask)
+      and (mask >> hop.line) % 2 == 0
+  }
 }
 
 // Making the writes turns the first board into the second.
@@ -109,5 +117,54 @@ pub proof fn passes_join(
       prove (first + second)[..at] == first + second[..at - first.size]
       carries_on(board, first, halfway, second[..at - first.size], write.controller)
     }
+  }
+}
+
+// A pass that sets bits only takes sources away, and one that clears bits only adds them.
+pub proof fn live_partway(
+  earlier: Wiring,
+  writes: [Write],
+  later: Wiring,
+  lines: Set<Input>,
+  is_set: Bool,
+  count: Int,
+  input: Input,
+) {
+  require earlier.changes_to(later, lines, is_set)
+  require is_one_pass(earlier.snapshots, writes, later.snapshots), 0 <= count <= writes.size
+
+  spec is_live = is_live_after(earlier, writes[..count], input)
+  claim if earlier.is_live(input) and later.is_live(input) { is_live }
+  claim if is_live {
+    if is_set { earlier.is_live(input) } else { later.is_live(input) }
+  }
+
+  if earlier.is_source(input) {
+    prove later.path_from(input) == earlier.path_from(input) and later.is_source(input)
+    prove every hop in earlier.path_from(input) {
+      mask_after(earlier.snapshots, writes[..count], hop.controller) is some(mask)
+        and (((mask >> hop.line) % 2 == 0) == not is_masked(earlier.snapshots, hop)
+          or ((mask >> hop.line) % 2 == 0) == not is_masked(later.snapshots, hop))
+    } by {
+      partway(earlier.snapshots, writes, later.snapshots, count, hop.controller)
+    }
+  }
+}
+
+pub proof fn live_carries_on(
+  wiring: Wiring,
+  first: [Write],
+  halfway: Wiring,
+  second: [Write],
+  input: Input,
+) {
+  require wiring.has_same_wires(halfway), produces(wiring.snapshots, first, halfway.snapshots)
+  claim is_live_after(wiring, first + second, input) == is_live_after(halfway, second, input)
+
+  prove halfway.path_from(input) == wiring.path_from(input)
+  prove every id: ControllerId {
+    mask_after(wiring.snapshots, first + second, id) == mask_after(halfway.snapshots, second, id)
+  } by {
+    carries_on(wiring.snapshots, first, halfway.snapshots, second, id)
   }
 }

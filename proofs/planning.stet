@@ -151,3 +151,50 @@ proof fn live_after_both(
     prove not after.is_live(input)
   }
 }
+
+// What stays live halfway is live throughout. Until then nothing else is live but what was before,
+// and from then on nothing but what will be after.
+proof fn stop_is_safe(
+  before: Wiring,
+  setting: [Write],
+  halfway: Wiring,
+  clearing: [Write],
+  after: Wiring,
+  turn_on: [Input],
+  turn_off: [Input],
+  to_clear: Set<Input>,
+  to_set: Set<Input>,
+  count: Int,
+) {
+  require are_right_lines(before, turn_on, turn_off, to_clear, to_set)
+  require before.changes_to(halfway, to_set, true), halfway.changes_to(after, to_clear, false)
+  require replay.is_one_pass(before.snapshots, setting, halfway.snapshots)
+  require replay.is_one_pass(halfway.snapshots, clearing, after.snapshots)
+  require turns(before, turn_on, turn_off, after), 0 <= count <= setting.size + clearing.size
+
+  spec made = (setting + clearing)[..count]
+  claim is_safe_stop(before, made, turn_off, after)
+
+  prove every input: Input {
+    halfway.is_live(input) == (before.is_live(input) and not turn_off.has(input))
+  } by {
+    live_after_setting(before, halfway, turn_on, turn_off, to_clear, to_set, input)
+  }
+
+  prove every input: Input {
+    (if halfway.is_live(input) { replay.is_live_after(before, made, input) })
+      and if replay.is_live_after(before, made, input) {
+        if count <= setting.size { before.is_live(input) } else { after.is_live(input) }
+      }
+  } by {
+    if count <= setting.size {
+      prove made == setting[..count]
+      replay.live_partway(before, setting, halfway, to_set, true, count, input)
+    } else {
+      prove made == setting + clearing[..count - setting.size]
+      replay.pass_produces(before.snapshots, setting, halfway.snapshots)
+      replay.live_carries_on(before, setting, halfway, clearing[..count - setting.size], input)
+      replay.live_partway(halfway, clearing, after, to_clear, false, count - setting.size, input)
+    }
+  }
+}
