@@ -1,8 +1,9 @@
 // The harms that must never happen, stated from a caller's side. Each function makes the calls that
 // a user would, and its claims read the caller's own snapshots. Users can't import this file.
 import ./boards { Board }
-import ./cascade { ControllerId, Input, Problem, Route, Snapshot, Tree, Vector }
+import ./cascade { ControllerId, Input, Plan, Problem, Refusal, Route, Snapshot, Tree, Vector }
 import ./ordering
+import ./replay
 import ./wiring
 
 // build's claims go by its lookup's answers, and this ties those to the Map.
@@ -217,6 +218,68 @@ pub proof fn clashes_are_real(tree: Tree, vector: Vector, source: Input) {
   claim if tree.clashes.get(vector) is some(group) { group.size > 1 and group[0] != group[1] }
   claim (tree.clashes.get(vector) is some(group) and group.has(source))
     == (tree.route(source) is some(route) and route.outcome == :clashing(vector))
+}
+
+// Returns a source's routes before and after a plan.
+pub fn routes_around_plan(
+  tree: Tree,
+  turn_on: [Input],
+  turn_off: [Input],
+  source: Input,
+) -> (Route?, Route?) fails Refusal {
+  // No device vanishes or appears.
+  claim if succeeds { (result.0 is none) == (result.1 is none) }
+
+  // A device that nobody asked about neither goes quiet nor starts to interrupt, and keeps its
+  // vector.
+  claim if succeeds and result is (some(before), some(after)) {
+    if turn_on.has(source) {
+      vector_of(after) is not none
+    } else if turn_off.has(source) {
+      vector_of(after) is none
+    } else {
+      vector_of(after) == vector_of(before)
+    }
+  }
+
+  (tree.route(source), tree.plan(turn_on, turn_off).tree.route(source))
+}
+
+// A plan never sends a second device's interrupts to a handler without warning of both devices.
+// It returns the plan, and the two sources' routes in its tree, if the first was masked before.
+pub fn plan_with_routes(
+  tree: Tree,
+  turn_on: [Input],
+  turn_off: [Input],
+  a: Input,
+  b: Input,
+) -> (Plan, Route, Route)? fails Refusal {
+  claim if a != b and succeeds and result is some((plan, first, second)) {
+    if vector_of(first) is some(vector) and vector_of(second) == vector {
+      plan.new_clashes.get(vector) is some(group) and group.has(a) and group.has(b)
+    }
+  }
+
+  if (try tree.route(a)).outcome is not :masked(_) { return none }
+  plan = tree.plan(turn_on, turn_off)
+  (first, second) = try two_routes(plan.tree, a, b)
+  (plan, first, second)
+}
+
+// Once the caller has made the writes, the plan's tree is of the caller's own registers, so
+// answers_follow_board holds of it as it would of a fresh build.
+pub proof fn plan_follows_board(
+  tree: Tree,
+  ids: [ControllerId],
+  board: Board,
+  turn_on: [Input],
+  turn_off: [Input],
+  later: Board,
+) {
+  require tree.is_built_from(ids, board)
+  claim if tree.plan(turn_on, turn_off) returns plan {
+    if replay.produces(board, plan.writes, later) { plan.tree.is_built_from(ids, later) }
+  }
 }
 
 spec fn vector_of(route: Route) -> Vector? {

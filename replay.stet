@@ -49,6 +49,12 @@ pub spec fn has_write(writes: [Write], id: ControllerId) -> Bool {
   any write in writes { write.controller == id }
 }
 
+// A controller's word doesn't depend on what the others hold.
+proof fn own_word_decides(a: Board, b: Board, writes: [Write], id: ControllerId) {
+  about mask_after(a, writes, id), mask_after(b, writes, id)
+  claim if a.get(id) == b.get(id) { mask_after(a, writes, id) == mask_after(b, writes, id) }
+}
+
 // Partway through a pass, each controller holds either its earlier word or its later one.
 proof fn partway(earlier: Board, writes: [Write], later: Board, count: Int, id: ControllerId) {
   require is_one_pass(earlier, writes, later), 0 <= count <= writes.size
