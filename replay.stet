@@ -1,4 +1,4 @@
-// Terms for the claims about what a list of writes does to the controllers.
+// Terms and lemmas for the claims about what a list of writes does to the controllers.
 
 import ./boards { Board }
 import ./registers { ControllerId, Input, Write }
@@ -72,30 +72,6 @@ pub proof fn pass_produces(earlier: Board, writes: [Write], later: Board) {
   prove every id: ControllerId { later.get(id)?.mask == mask_after(earlier, writes, id) } by {
     partway(earlier, writes, later, writes.size, id)
   }
-
-  prove every at, write in writes {
-    mask_after(earlier, writes[..at], write.controller) == write.before
-  } by {
-    partway(earlier, writes, later, at, write.controller)
-    prove not has_write(writes[..at], write.controller)
-  }
-}
-
-proof fn carries_on(
-  board: Board,
-  first: [Write],
-  halfway: Board,
-  second: [Write],
-  id: ControllerId,
-) {
-  require produces(board, first, halfway)
-  decreases second.size
-  claim mask_after(board, first + second, id) == mask_after(halfway, second, id)
-
-  if second.size > 0 {
-    carries_on(board, first, halfway, second[..second.size - 1], id)
-    prove (first + second)[..first.size + second.size - 1] == first + second[..second.size - 1]
-  }
 }
 
 pub proof fn passes_join(
@@ -109,21 +85,6 @@ pub proof fn passes_join(
   require produces(halfway, second, later), each_changes_its_word(halfway, second)
   claim produces(board, first + second, later)
   claim each_changes_its_word(board, first + second)
-
-  prove every id: ControllerId { later.get(id)?.mask == mask_after(board, first + second, id) } by {
-    carries_on(board, first, halfway, second, id)
-  }
-
-  prove every at, write in first + second {
-    mask_after(board, (first + second)[..at], write.controller) == write.before
-  } by {
-    if at < first.size {
-      prove (first + second)[..at] == first[..at]
-    } else {
-      prove (first + second)[..at] == first + second[..at - first.size]
-      carries_on(board, first, halfway, second[..at - first.size], write.controller)
-    }
-  }
 }
 
 // A pass that sets bits only takes sources away, and one that clears bits only adds them.
@@ -167,10 +128,7 @@ pub proof fn live_carries_on(
   require wiring.has_same_wires(halfway), produces(wiring.snapshots, first, halfway.snapshots)
   claim is_live_after(wiring, first + second, input) == is_live_after(halfway, second, input)
 
-  prove halfway.path_from(input) == wiring.path_from(input)
   prove every id: ControllerId {
     mask_after(wiring.snapshots, first + second, id) == mask_after(halfway.snapshots, second, id)
-  } by {
-    carries_on(wiring.snapshots, first, halfway.snapshots, second, id)
   }
 }

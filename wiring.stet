@@ -105,7 +105,6 @@ pub fn Wiring.with_bits(self, lines: Set<Input>, is_set: Bool) -> Wiring {
 
   var snapshots = @snapshots
   for input in lines {
-    invariant differ_only_in_masks(@snapshots, snapshots)
     invariant every other: Input {
       is_masked(snapshots, other)
         == if lines.has(other) and not _rest.has(other) {
@@ -115,11 +114,7 @@ pub fn Wiring.with_bits(self, lines: Set<Input>, is_set: Bool) -> Wiring {
         }
     }
 
-    spec earlier = snapshots
     snapshots[input.controller] = snapshots[input.controller].with_bit(input.line, is_set)
-    prove every other: Input {
-      is_masked(snapshots, other) == if other == input { is_set } else { is_masked(earlier, other) }
-    }
   }
 
   proof masks_leave_wires(@snapshots, snapshots)

@@ -50,7 +50,6 @@ proof fn gate_is_harmless(wiring: Wiring, to_clear: Set<Input>, input: Input) {
 
   if wiring.snapshots[input.controller].parent is some(link) and not to_clear.has(link) {
     ordering.parent_ranks_lower(wiring.snapshots, wiring.order, input.controller)
-    prove wiring.path_from(input) == [input] + wiring.path_from(link)
     gate_is_harmless(wiring, to_clear, link)
   }
 }
@@ -82,7 +81,6 @@ proof fn path_is_covered(wiring: Wiring, sources: [Input], lines: Set<Input>, in
   claim every hop in wiring.path_from(input) { lines.has(hop) }
 
   if wiring.snapshots[input.controller].parent is some(link) {
-    ordering.parent_ranks_lower(wiring.snapshots, wiring.order, input.controller)
     path_is_covered(wiring, sources, lines, link)
   }
 }
@@ -96,8 +94,6 @@ proof fn hops_of_clear_path(wiring: Wiring, input: Input) {
   }
 
   if wiring.snapshots.get(input.controller)?.parent is some(link) {
-    ordering.parent_ranks_lower(wiring.snapshots, wiring.order, input.controller)
-    prove wiring.path_from(input) == [input] + wiring.path_from(link)
     hops_of_clear_path(wiring, link)
   }
 }
@@ -139,16 +135,16 @@ proof fn live_after_both(
   prove after.is_source(input) == before.is_source(input)
   if turn_on.has(input) {
     path_is_covered(before, turn_on, to_clear, input)
-    prove after.is_live(input)
+    prove after.is_live(input)  // Its whole path is cleared.
   } else if before.is_live(input) {
     prove not to_clear.has(input)
-    prove after.is_live(input) == not turn_off.has(input)
+    prove after.is_live(input) == not turn_off.has(input)  // Only its own bit can have been set.
   } else if is_bystander(before, to_clear, input) {
     gate_is_harmless(before, to_clear, input)
     prove is_masked(after.snapshots, gate_of(before, to_clear, input))
     prove not after.is_live(input)
   } else {
-    prove not after.is_live(input)
+    prove not after.is_live(input)  // It's no source, or has a mask that isn't cleared.
   }
 }
 
@@ -188,10 +184,8 @@ proof fn stop_is_safe(
       }
   } by {
     if count <= setting.size {
-      prove made == setting[..count]
       replay.live_partway(before, setting, halfway, to_set, true, count, input)
     } else {
-      prove made == setting + clearing[..count - setting.size]
       replay.pass_produces(before.snapshots, setting, halfway.snapshots)
       replay.live_carries_on(before, setting, halfway, clearing[..count - setting.size], input)
       replay.live_partway(halfway, clearing, after, to_clear, false, count - setting.size, input)
