@@ -98,12 +98,14 @@ you. A `Plan` has:
 | `new_clashes` | That tree's clashes that include a source which wasn't live before, each with all of its sources. A clash doesn't stop a plan, so look here before you write |
 
 The writes that set bits come first, and then those that clear bits. In each group a controller has
-one write at most, in the order of `ids`, and no write leaves a word unchanged. Only these bits change:
+one write at most, in the order of `ids`, and no write leaves a word unchanged. Only these bits
+change:
 
 - Every set bit on the path of a source to turn on is cleared.
 - A live source to turn off has its own bit set.
-- Any other masked source that the clearing would make live stays masked. Of the lines on its path
-  that are on no turned-on source's path, the one nearest the processor has its bit set.
+- A *bystander*, which is any other masked source that the clearing would make live, stays masked.
+  Of the lines on its path that are on no turned-on source's path, the one nearest the processor has
+  its bit set.
 
 A repeated source counts once, and it's no fault to turn on a live source or turn off a masked one.
 `plan` fails with a `Refusal` for the first of these that applies:
@@ -113,8 +115,8 @@ A repeated source counts once, and it's no fault to turn on a live source or tur
 | `:not_a_source(line)` | The first line that isn't a source, taking `turn_on` first |
 | `:in_both_lists(source)` | The first source in `turn_on` that's also in `turn_off` |
 
-`plan` takes time and memory in proportion to the controllers and the two lists, about 2 s and 500 MB
-to turn on every source of a chain 100,000 deep.
+`plan` takes time and memory in proportion to the controllers and the two lists. Turning on every
+source of a chain 100,000 deep takes about 2 s and 500 MB.
 
 ## What's proved
 - `build` accepts the listed controllers exactly when each has a snapshot, no parent chain loops,
@@ -132,6 +134,18 @@ to turn on every source of a chain 100,000 deep.
   line. Otherwise its vector is its controller's base plus its line.
 - If two unmasked sources have the same vector, both are `:clashing` and are listed under it in
   `clashes`. Nothing else is reported as a clash.
+- `plan` refuses exactly the lists that have a line which isn't a source, or a source in both, and
+  names the line that the table above says.
+- After a plan's writes, the live sources are exactly those that were live, with those turned on and
+  without those turned off.
+- It's safe to stop after any write. A source that's masked both before and after is never live, one
+  that's live both before and after is never masked, and a source being turned off is never live
+  together with one that the plan makes live.
+- A plan's tree has the snapshots that its writes produce, and what's proved of routes and clashes
+  holds of it too. Each write is to a listed controller, has the word that it then holds, and
+  changes that word.
+- `new_clashes` is exactly that tree's clashes that have a source which wasn't live before, each
+  with all of its sources.
 - The package's own code always finishes and never panics, provided that it has enough memory.
 
 ### Where the proofs stop
@@ -140,6 +154,9 @@ read of a port that may give any answer or fail. The count of reads is proved at
 `fetch` isn't proved to return, or to decode its registers correctly. The tree is of the registers
 as each was read, so if they change during `build`, it may show a state that never held all at once,
 and a rejection may name a loop that was never there.
+
+A plan is of the masks that its tree holds. If something else has changed one since, a write will
+overwrite that change, so compare each write's `before` with the register if that can happen.
 
 That fetching never changes the snapshots isn't a proof, but a check by the compiler. It refuses a
 `fetch` that edits the caller's data, or calls a port's operation that isn't `readonly`, apart from
@@ -152,3 +169,7 @@ The order of the reads and of the sources, a line count's range and default, whi
 named when several have a wrong parent or none, the printed text, and speed. The tests also compare
 the package with a plain model, through both a Map and a port, on generated trees and on every way
 to give four controllers their parents. Generated boards with missing snapshots go through the port.
+
+Of a plan, it's only tested which line holds a bystander back, that no other bit changes, even of a
+line that a controller lacks, and how the writes are grouped and ordered beyond what makes it safe
+to stop. A plain model checks those on generated trees, and on every state of a small one.
