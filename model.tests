@@ -227,7 +227,12 @@ fn change_bits(edit board: Board, lines: [Input], is_set: Bool) -> List<Write> {
   writes
 }
 
-fn writes_for(board: Board, turn_on: [Input], turn_off: [Input]) -> List<Write> {
+// Returns the writes that set bits and those that clear bits, with nothing folded.
+fn unfolded_writes(
+  board: Board,
+  turn_on: [Input],
+  turn_off: [Input],
+) -> (List<Write>, List<Write>) {
   live = live_sources(board)
   on_paths = turn_on.flat_map(source => path_of(board, source))
   var cleared = copy board, to_set = turn_off.filter(source => live.has(source))
@@ -240,13 +245,65 @@ fn writes_for(board: Board, turn_on: [Input], turn_off: [Input]) -> List<Write> 
 
   var changed = copy board
   setting = change_bits(edit changed, to_set, true)
-  setting + change_bits(edit changed, on_paths, false)
+  (setting, change_bits(edit changed, on_paths, false))
+}
+
+// Returns the three groups of writes, with every controller's two folded, apart from these.
+fn fold(setting: [Write], clearing: [Write], kept_apart: [ControllerId]) -> List<Write> {
+  folded = setting.filter(write => not kept_apart.has(write.controller)).filter_map(first => {
+    second = try clearing.first_where(write => write.controller == first.controller)
+    Write { ..first, after: second.after }
+  })
+
+  ids = folded.map(write => write.controller)
+  setting.filter(write => not ids.has(write.controller))
+    + folded
+    + clearing.filter(write => not ids.has(write.controller))
+}
+
+// Makes the writes one at a time, and returns each source that's ever live when it mustn't be.
+fn strays(board: Board, writes: [Write], turn_on: [Input], turn_off: [Input]) -> List<Input> {
+  before = Set.of(live_sources(board))
+  var now = copy board, found = List<Input>()
+  for write in writes {
+    edit entry = now.first_where(entry => entry.0 == write.controller) else panic("it's listed")
+    entry.1.mask = write.after
+
+    live = live_sources(now)
+    gained = live.filter(source => not before.has(source))
+    found.append(gained.filter(source => not turn_on.has(source)))
+    if gained.any(source => turn_on.has(source)) {
+      found.append(live.filter(source => before.has(source) and turn_off.has(source)))
+    }
+  }
+
+  found
+}
+
+// Tries folding every pair. If that lets a source stray, the controller that was to mask it keeps
+// its two writes.
+fn writes_for(board: Board, turn_on: [Input], turn_off: [Input]) -> List<Write> {
+  (setting, clearing) = unfolded_writes(board, turn_on, turn_off)
+  all_folded = fold(setting, clearing, [])
+  late = strays(board, all_folded, turn_on, turn_off)
+    .flat_map(source => path_of(board, source))
+    .filter(hop => setting.any(write => {
+      write.controller == hop.controller and ((write.before ^ write.after) >> hop.line) % 2 == 1
+    }))
+
+  fold(setting, clearing, late.map(hop => hop.controller))
 }
 
 // Makes a plan's writes one at a time, and checks what's live after each.
 fn expect_safe_plan(board: Board, turn_on: [Input], turn_off: [Input]) {
   plan = tree_of(board).plan(turn_on, turn_off)
   expect plan.writes == writes_for(board, turn_on, turn_off)
+
+  // Folding adds no write, and changes no controller's last word.
+  (setting, clearing) = unfolded_writes(board, turn_on, turn_off)
+  expect plan.writes.size <= setting.size + clearing.size
+  expect Map.of(plan.writes, write => (write.controller, write.after))
+    == Map.of(setting + clearing, write => (write.controller, write.after))
 
   before = Set.of(live_sources(board))
   wanted = before.union(Set.of(turn_on)).difference(Set.of(turn_off))

@@ -2,6 +2,8 @@
 
 part proofs/planning
 
+import ./boards { Board }
+import ./folding
 import ./ordering { rank }
 import ./registers { ControllerId, Input, Write }
 import ./replay
@@ -58,10 +60,11 @@ pub fn plan_writes(
   }
 
   to_clear = lines_on_paths(before, turn_on)
-  var to_set = bystander_gates(before, live, to_clear)
-  to_set.extend(turn_off.filter(source => live.has(source)))
+  gates = bystander_gates(before, live, to_clear)
+  stopping = turn_off.filter(source => live.has(source))
+  var to_set = copy gates
+  to_set.extend(stopping)
 
-  // Every bit is set before any is cleared, which is what makes it safe to stop after any write.
   halfway = before.with_bits(to_set, true)
   after = halfway.with_bits(to_clear, false)
   prove are_right_lines(before, turn_on, turn_off, to_clear, to_set)
@@ -72,20 +75,17 @@ pub fn plan_writes(
     live_after_both(before, halfway, after, turn_on, turn_off, to_clear, to_set, input)
   }
 
-  setting = writes_between(before, halfway)
-  clearing = writes_between(halfway, after)
-  proof replay.pass_produces(before.snapshots, setting, halfway.snapshots)
-  proof replay.pass_produces(halfway.snapshots, clearing, after.snapshots)
-  proof replay.passes_join(before.snapshots, setting, halfway.snapshots, clearing, after.snapshots)
-  prove every count in 0..=setting.size + clearing.size {
-    is_safe_stop(before, (setting + clearing)[..count], turn_off, after)
-  } by {
-    stop_is_safe(
-      before, setting, halfway, clearing, after, turn_on, turn_off, to_clear, to_set, count,
-    )
-  }
+  twice = changed_twice(before.snapshots, halfway.snapshots, after.snapshots)
+  starting = turn_on.filter(source => not live.has(source))
+  folded = folding.safe_to_fold(before, twice, gates, starting, stopping)
 
-  (setting + clearing, after)
+  // What the controllers hold just before the folded writes, and just after them.
+  early = with_snapshots(halfway.snapshots, folded, before.snapshots)
+  late = with_snapshots(halfway.snapshots, folded, after.snapshots)
+  setting = writes_between(before.snapshots, early)
+  both = writes_between(early, late)
+  clearing = writes_between(late, after.snapshots)
+  (setting + both + clearing, after)
 }
 
 // A climb stops where it meets an earlier one. Whole paths would take quadratic time on a deep
@@ -176,28 +176,40 @@ fn gates_above(wiring: Wiring, to_clear: Set<Input>) -> Map<ControllerId, Input>
   gates
 }
 
+// Returns the controllers whose mask word changes at both steps, in the order of the listed ids.
+fn changed_twice(before: Board, halfway: Board, after: Board) -> List<ControllerId> {
+  before.keys().filter(id => {
+    halfway[id].mask != before[id].mask and halfway[id].mask != after[id].mask
+  })
+}
+
+// Returns the board, with these controllers as the other board has them.
+fn with_snapshots(board: Board, ids: Set<ControllerId>, other: Board) -> Board {
+  var mixed = board
+  for id in ids { mixed[id] = other[id] }
+  mixed
+}
+
 // Returns a write for each controller whose mask word differs, in the order of the listed ids.
-fn writes_between(earlier: Wiring, later: Wiring) -> List<Write> {
-  proved require differ_only_in_masks(earlier.snapshots, later.snapshots)
-  claim replay.is_one_pass(earlier.snapshots, result, later.snapshots)
+fn writes_between(earlier: Board, later: Board) -> List<Write> {
+  proved require differ_only_in_masks(earlier, later)
+  claim replay.is_one_pass(earlier, result, later)
 
   var writes = List<Write>()
-  for controller, snapshot in earlier.snapshots {
+  for controller, snapshot in earlier {
     invariant every write in writes {
-      earlier.snapshots.get(write.controller)?.mask == write.before
-        and later.snapshots.get(write.controller)?.mask == write.after
+      earlier.get(write.controller)?.mask == write.before
+        and later.get(write.controller)?.mask == write.after
         and write.after != write.before
         and not _rest.has(write.controller)
     }
 
     invariant writes.all_distinct(write => write.controller)
     invariant every id: ControllerId {
-      _rest.has(id)
-        or earlier.snapshots.get(id)?.mask == later.snapshots.get(id)?.mask
-        or replay.has_write(writes, id)
+      _rest.has(id) or earlier.get(id)?.mask == later.get(id)?.mask or replay.has_write(writes, id)
     }
 
-    after = later.snapshots[controller].mask
+    after = later[controller].mask
     if after != snapshot.mask {
       writes.push(Write { controller, before: snapshot.mask, after })
     }

@@ -47,16 +47,67 @@ test "every mask on a source's path is cleared, and a plan's tree can be planned
   expect plan.tree.plan(turn_off: [mouse]).writes == [write(1, 0xef, 0xff)]
 }
 
-test "bystanders are masked before anything is cleared, whether or not they're listed" {
+test "one write masks the bystanders and unmasks the source, whether or not they're listed" {
   tree = tree_of(pair(0x04, 0x10))
   plan = tree.plan([mouse], if each(false, true) { [input(1, 0)] } else { [] })
-  expect plan.writes == [write(1, 0x10, 0xff), write(0, 0x04, 0x00), write(1, 0xff, 0xef)]
+  expect plan.writes == [write(1, 0x10, 0xef), write(0, 0x04, 0x00)]
   expect live_count(tree) == 7 and live_count(plan.tree) == 8
 }
 
 test "the bits of lines that a controller lacks are written back as they were read" {
   expect tree_of(pair(0xffff_ff04, 0xabcd_0000)).plan([mouse]).writes
     == [write(1, 0xabcd_0000, 0xabcd_00ef), write(0, 0xffff_ff04, 0xffff_ff00)]
+  expect tree_of(pair(0xffff_ff04, 0xabcd_0010)).plan([mouse]).writes
+    == [write(1, 0xabcd_0010, 0xabcd_00ef), write(0, 0xffff_ff04, 0xffff_ff00)]
+}
+
+test "two sources of one controller change places in one write" {
+  plan = tree_of(pair(0x00, 0xef)).plan([input(1, 5)], [mouse])
+  expect plan.writes == [write(1, 0xef, 0xdf)]
+  expect plan.tree.plan([mouse], [input(1, 5)]).writes == [write(1, 0xdf, 0xef)]
+}
+
+// The pair, and controller 2 on line 3 of its first.
+fn three(masks: [u32; 3], ids: [ControllerId]) -> Tree {
+  board = Map.of_pairs(pair(masks[0], masks[1]) + [(2, child(0, 3, masks[2], 0x30, lines: 8))])
+  cascade.build(ids, id => board.get(id))
+}
+
+test "a folded write comes after those that only set bits, and before those that only clear" {
+  plan = three([0x01, 0xef, 0x00], [0, 1, 2]).plan([input(0, 0), input(1, 5)], [mouse, input(2, 7)])
+  expect plan.writes == [write(2, 0x00, 0x80), write(1, 0xef, 0xdf), write(0, 0x01, 0x00)]
+}
+
+test "folded writes are in the order of the ids" {
+  expect three([0x0c, 0x10, 0x01], [0, 2, 1]).plan([mouse, input(2, 0)]).writes
+    == [write(2, 0x01, 0xfe), write(1, 0x10, 0xef), write(0, 0x0c, 0x00)]
+}
+
+test "a plan with a folded write reports its clash" {
+  plan =
+    tree_of([(0, root(0x04, 0x20, lines: 8)), (1, child(0, 2, 0x10, 0x20, lines: 8))]).plan([mouse])
+  expect plan.writes == [write(1, 0x10, 0xef), write(0, 0x04, 0x00)]
+  expect plan.new_clashes == Map.of_pairs([(0x24, [input(0, 4), mouse])])
+}
+
+test "a controller keeps two writes if a source would come on before it turned its own off" {
+  expect tree_of(pair(0x01, 0xef)).plan([input(0, 0), input(1, 5)], [input(0, 1), mouse]).writes
+    == [write(1, 0xef, 0xff), write(0, 0x01, 0x02), write(1, 0xff, 0xdf)]
+}
+
+test "a controller keeps two writes if its bystanders would get through before it masked them" {
+  expect tree_of(pair(0x04, 0x10)).plan([mouse], [input(0, 0)]).writes
+    == [write(1, 0x10, 0xff), write(0, 0x04, 0x01), write(1, 0xff, 0xef)]
+
+  // With the second controller listed first, its folded write is in time.
+  expect tree_of(pair(0x04, 0x10).reversed()).plan([mouse], [input(0, 0)]).writes
+    == [write(1, 0x10, 0xef), write(0, 0x04, 0x01)]
+}
+
+test "a controller that keeps two writes doesn't stop the others from being folded" {
+  plan = three([0x0c, 0x10, 0x01], [2, 0, 1]).plan([mouse, input(2, 0)], [input(0, 0)])
+  expect plan.writes
+    == [write(1, 0x10, 0xff), write(2, 0x01, 0xfe), write(0, 0x0c, 0x01), write(1, 0xff, 0xef)]
 }
 
 // Controller 2 feeds line 3 of the pair's second.

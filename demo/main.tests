@@ -9,9 +9,8 @@ test "the mouse is masked, clashes once a plan turns it on, and then works" {
       serial port: 0:4, vector 0x24
       mouse: 1:4 -> 0:2, masked by controller 1 at line 4
     The plan to turn the mouse on
-      write to controller 1: 0x10 to 0xff
+      write to controller 1: 0x10 to 0xef
       write to controller 0: 0x04 to 0x00
-      write to controller 1: 0xff to 0xef
       vector 0x24 will be shared by [0:4, 1:4]
     After the plan's writes
       timer: 0:0, vector 0x20

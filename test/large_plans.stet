@@ -32,8 +32,12 @@ fn swap_halves() {
   tree = chain(_ => 0xaaaa_aaaa)
   sources = tree.sources()
   plan = tree.plan(sources.filter(s => s.line % 2 == 1), sources.filter(s => s.line % 2 == 0))
-  check(plan.writes.size == 2 * size, "two writes for each controller")
-  check(plan.writes[2 * size - 1].after == 0x5555_5554, "the cascade line to stay open")
+
+  // The first folded write turns sources on, so every other controller has to turn its own off
+  // before that.
+  check(plan.writes.size == 2 * size - 1, "two writes for each controller but the first")
+  check(plan.writes[size - 1].controller == 0, "the folded write to be in the middle")
+  check(plan.writes[2 * size - 2].after == 0x5555_5554, "the cascade line to stay open")
 }
 
 fn hold_back_a_chain() {

@@ -1,0 +1,70 @@
+// Works out which controllers can have their bits set and cleared in one write.
+//
+// The folded writes take turns, counted from 0, after the other bits are set and before the other
+// bits are cleared. So one of them may let a source through before a later one has set a bit that
+// had to be set by then. That later controller keeps its two writes. Its bits are then set sooner
+// and cleared later, which can't make any other controller late.
+
+import ./registers { ControllerId, Input }
+import ./wiring { Wiring }
+
+// twice is the controllers that have bits both to set and to clear, in the order of their turns.
+// Returns those that aren't late. gates hold back the bystanders, starting is the masked sources to
+// turn on, and stopping is the live ones to turn off.
+pub fn safe_to_fold(
+  wiring: Wiring,
+  twice: [ControllerId],
+  gates: Set<Input>,
+  starting: [Input],
+  stopping: [Input],
+) -> Set<ControllerId> {
+  schedule = Schedule(wiring, twice)
+  var folded = Set.of(twice)
+
+  // A gate has to be shut by the time that the path above it opens.
+  for gate in gates {
+    if schedule.opening(wiring, gate) < schedule.turn(gate.controller) {
+      _ = folded.swap_remove(gate.controller)
+    }
+  }
+
+  // A source has to be off by the time that the first one comes on.
+  var first_start = twice.size
+  for source in starting {
+    first_start = min(first_start, schedule.opening(wiring, source))
+  }
+
+  for source in stopping {
+    if first_start < schedule.turn(source.controller) { _ = folded.swap_remove(source.controller) }
+  }
+
+  folded
+}
+
+// When things would happen if every controller's two writes were folded.
+type Schedule {
+  turns: Map<ControllerId, Int>,
+  // The opening of the line that each controller feeds.
+  openings_above: Map<ControllerId, Int>,
+}
+
+// It goes down from the processor, since walking each path would take quadratic time.
+fn Schedule.new(wiring: Wiring, twice: [ControllerId]) -> Schedule {
+  var schedule = Schedule { turns: Map(), openings_above: Map() }
+  for turn, id in twice { schedule.turns[id] = turn }
+  for id in wiring.order {
+    link = wiring.snapshots[id].parent else continue
+    schedule.openings_above[id] = schedule.opening(wiring, link)
+  }
+
+  schedule
+}
+
+// A controller that has no turn has its bits cleared after all of the turns.
+fn Schedule.turn(self, id: ControllerId) -> Int { @turns.get(id) else @turns.size }
+
+// Returns the last turn that a masked line on this one's path waits for, or 0 if none is masked.
+fn Schedule.opening(self, wiring: Wiring, line: Input) -> Int {
+  above = @openings_above.get(line.controller) else 0
+  if wiring.masks(line) { max(above, @turn(line.controller)) } else { above }
+}
