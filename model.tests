@@ -364,3 +364,32 @@ test "every plan for one or two sources of a small board agrees with the model" 
     }
   }
 }
+
+// Whether a fold is safe depends on the order of the ids, and on what the other controllers do. So
+// this tries each order of a chain and of a fork, with their links open or masked. Each controller
+// may turn its masked source on, and turn its other one on or off.
+test "plans for three controllers in any order agree with the model" {
+  last_link = each(input(1, 2), input(0, 2))
+  order = each([0, 1, 2], [0, 2, 1], [1, 0, 2], [1, 2, 0], [2, 0, 1], [2, 1, 0])
+  for links in 0..4 {
+    // Each controller's line 0 is masked and its line 1 isn't. Line 2 is for its children.
+    snapshots = [
+      root(u32(1 + 4 * (links % 2)), 0, lines: 3),
+      child(0, 2, u32(1 + 4 * (links / 2)), 3, lines: 3),
+      child(last_link.controller, last_link.line, 1, 6, lines: 2),
+    ]
+
+    board: Board = order.map(id => (id, snapshots[id]))
+    for code in 0..6.pow(3) {
+      var turn_on = List<Input>(), turn_off = List<Input>()
+      for id in 0..3 {
+        choice = code / 6.pow(id) % 6
+        if choice % 2 == 1 { turn_on.push(input(id, 0)) }
+        if choice / 2 == 1 { turn_on.push(input(id, 1)) }
+        if choice / 2 == 2 { turn_off.push(input(id, 1)) }
+      }
+
+      expect_safe_plan(board, turn_on, turn_off)
+    }
+  }
+}

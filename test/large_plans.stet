@@ -52,6 +52,20 @@ fn hold_back_a_chain() {
   )
 }
 
+// Each controller has bystanders to mask, and a line to unmask. Children are listed before their
+// parents, so each folded write is in time.
+fn fold_a_chain() {
+  plan = chain(_ => 1).plan(turn_on: [Input { controller: 0, line: 0 }])
+  check(
+    plan.writes == List.filled_by(size, id => Write {
+      controller: id,
+      before: 1,
+      after: if id == size - 1 { 0 } else { 0xffff_fffe },
+    }),
+    "one write for each controller",
+  )
+}
+
 fn clash_everywhere() {
   star = cascade.build(List.filled_by(size, id => id), id => Snapshot {
     parent: if id == 0 { none } else { Input { controller: 0, line: 0 } },
@@ -67,5 +81,6 @@ fn main() {
   turn_on_everything()
   swap_halves()
   hold_back_a_chain()
+  fold_a_chain()
   clash_everywhere()
 }
