@@ -9,33 +9,30 @@ import ./registers { ControllerId, Input }
 import ./wiring { Wiring }
 
 // twice is the controllers that have bits both to set and to clear, in the order of their turns.
-// Returns those that aren't late. gates hold back the bystanders, starting is the masked sources to
-// turn on, and stopping is the live ones to turn off.
+// Returns those that aren't late. live is the sources that nothing masks.
 pub fn safe_to_fold(
   wiring: Wiring,
+  live: Set<Input>,
   twice: [ControllerId],
-  gates: Set<Input>,
-  starting: [Input],
-  stopping: [Input],
+  turn_on: [Input],
+  to_set: Set<Input>,
 ) -> Set<ControllerId> {
-  schedule = Schedule(wiring, twice)
   var folded = Set.of(twice)
+  if twice.is_empty() { return folded }
 
-  // A gate has to be shut by the time that the path above it opens.
-  for gate in gates {
-    if schedule.opening(wiring, gate) < schedule.turn(gate.controller) {
-      _ = folded.swap_remove(gate.controller)
+  schedule = Schedule(wiring, twice)
+  var first_start = twice.size
+  for source in turn_on {
+    if not live.has(source) {
+      first_start = min(first_start, schedule.opening(wiring, source))
     }
   }
 
-  // A source has to be off by the time that the first one comes on.
-  var first_start = twice.size
-  for source in starting {
-    first_start = min(first_start, schedule.opening(wiring, source))
-  }
-
-  for source in stopping {
-    if first_start < schedule.turn(source.controller) { _ = folded.swap_remove(source.controller) }
+  for line in to_set {
+    // A live source has to be off by the time that the first one comes on. Any other line is a
+    // bystander's gate, which has to be shut by the time that the path above it opens.
+    deadline = if live.has(line) { first_start } else { schedule.opening(wiring, line) }
+    if schedule.turn(line.controller) > deadline { _ = folded.swap_remove(line.controller) }
   }
 
   folded

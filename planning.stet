@@ -60,10 +60,8 @@ pub fn plan_writes(
   }
 
   to_clear = lines_on_paths(before, turn_on)
-  gates = bystander_gates(before, live, to_clear)
-  stopping = turn_off.filter(source => live.has(source))
-  var to_set = copy gates
-  to_set.extend(stopping)
+  var to_set = bystander_gates(before, live, to_clear)
+  to_set.extend(turn_off.filter(source => live.has(source)))
 
   halfway = before.with_bits(to_set, true)
   after = halfway.with_bits(to_clear, false)
@@ -76,8 +74,7 @@ pub fn plan_writes(
   }
 
   twice = changed_twice(before.snapshots, halfway.snapshots, after.snapshots)
-  starting = turn_on.filter(source => not live.has(source))
-  folded = folding.safe_to_fold(before, twice, gates, starting, stopping)
+  folded = folding.safe_to_fold(before, live, twice, turn_on, to_set)
 
   // What the controllers hold just before the folded writes, and just after them.
   early = with_snapshots(halfway.snapshots, folded, before.snapshots)
