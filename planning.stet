@@ -75,14 +75,25 @@ pub fn plan_writes(
 
   twice = changed_twice(before.snapshots, halfway.snapshots, after.snapshots)
   folded = folding.safe_to_fold(before, live, twice, turn_on, to_set)
+  writes = writes_in_groups(before.snapshots, halfway.snapshots, after.snapshots, twice, folded)
+  prove every count in 0..=writes.size {
+    is_safe_stop(before, writes[..count], turn_off, after)
+  } by {
+    stop_is_safe(
+      before,
+      halfway,
+      after,
+      turn_on,
+      turn_off,
+      to_clear,
+      to_set,
+      twice,
+      folded,
+      writes[..count],
+    )
+  }
 
-  // What the controllers hold just before the folded writes, and just after them.
-  early = with_snapshots(halfway.snapshots, folded, before.snapshots)
-  late = with_snapshots(halfway.snapshots, folded, after.snapshots)
-  setting = writes_between(before.snapshots, early)
-  both = writes_between(early, late)
-  clearing = writes_between(late, after.snapshots)
-  (setting + both + clearing, after)
+  (writes, after)
 }
 
 // A climb stops where it meets an earlier one. Whole paths would take quadratic time on a deep
@@ -175,41 +186,108 @@ fn gates_above(wiring: Wiring, to_clear: Set<Input>) -> Map<ControllerId, Input>
 
 // Returns the controllers whose mask word changes at both steps, in the order of the listed ids.
 fn changed_twice(before: Board, halfway: Board, after: Board) -> List<ControllerId> {
-  before.keys().filter(id => {
-    halfway[id].mask != before[id].mask and halfway[id].mask != after[id].mask
-  })
+  proved require differ_only_in_masks(before, halfway), differ_only_in_masks(halfway, after)
+  claim result.all_distinct(id => id)
+  claim every id in result { before.has(id) }
+
+  before.keys()
+    .filter(id => halfway[id].mask != before[id].mask and halfway[id].mask != after[id].mask)
+}
+
+// Returns the writes that only set bits, then the folded ones, and then those that only clear bits.
+// halfway has every bit set, and none cleared.
+fn writes_in_groups(
+  before: Board,
+  halfway: Board,
+  after: Board,
+  twice: [ControllerId],
+  folded: Set<ControllerId>,
+) -> List<Write> {
+  proved require differ_only_in_masks(before, halfway), differ_only_in_masks(halfway, after)
+  proved require twice.all_distinct(id => id), every id in twice { before.has(id) }
+  proved require every id in folded { twice.has(id) }
+  claim replay.produces(before, result, after)
+  claim replay.each_changes_its_word(before, result)
+  claim every count in 0..=result.size {
+    is_stage(before, halfway, after, twice, folded, result[..count])
+  }
+
+  // What the controllers hold just before the folded writes, and just after them.
+  early = with_snapshots(halfway, folded, before)
+  late = with_snapshots(halfway, folded, after)
+
+  ids = before.keys()
+  setting = writes_between(ids, before, early)
+  both = writes_between(twice, early, late)
+  clearing = writes_between(ids, late, after)
+  proof replay.pass_produces(before, setting, early)
+  proof replay.pass_produces(early, both, late)
+  proof replay.pass_produces(late, clearing, after)
+  proof replay.passes_join(before, setting, early, both, late)
+  proof replay.passes_join(before, setting + both, late, clearing, after)
+  prove every count in 0..=setting.size + both.size + clearing.size {
+    is_stage(before, halfway, after, twice, folded, (setting + both + clearing)[..count])
+  } by {
+    stop_is_stage(
+      before, halfway, after, twice, folded, setting, early, both, late, clearing, count,
+    )
+  }
+
+  setting + both + clearing
 }
 
 // Returns the board, with these controllers as the other board has them.
 fn with_snapshots(board: Board, ids: Set<ControllerId>, other: Board) -> Board {
+  proved require every id in ids { other.has(id) }
+  claim is_mix(board, ids, other, result)
+
   var mixed = board
-  for id in ids { mixed[id] = other[id] }
+  for id in ids {
+    invariant every any_id: ControllerId {
+      mixed.get(any_id)
+        == if ids.has(any_id) and not _rest.has(any_id) {
+          other.get(any_id)
+        } else {
+          board.get(any_id)
+        }
+    }
+
+    mixed[id] = other[id]
+  }
+
   mixed
 }
 
-// Returns a write for each controller whose mask word differs, in the order of the listed ids.
-fn writes_between(earlier: Board, later: Board) -> List<Write> {
+// Returns a write for each controller whose mask word differs, in the order of these ids.
+fn writes_between(ids: [ControllerId], earlier: Board, later: Board) -> List<Write> {
   proved require differ_only_in_masks(earlier, later)
+  proved require ids.all_distinct(id => id), every id in ids { earlier.has(id) }
+  proved require every id: ControllerId {
+    ids.has(id) or earlier.get(id)?.mask == later.get(id)?.mask
+  }
+
   claim replay.is_one_pass(earlier, result, later)
+  claim is_in_order(ids, result)
 
   var writes = List<Write>()
-  for controller, snapshot in earlier {
+  for at, controller in ids {
     invariant every write in writes {
       earlier.get(write.controller)?.mask == write.before
         and later.get(write.controller)?.mask == write.after
         and write.after != write.before
-        and not _rest.has(write.controller)
+        and rank(ids, write.controller) < at
     }
 
     invariant writes.all_distinct(write => write.controller)
-    invariant every id: ControllerId {
-      _rest.has(id) or earlier.get(id)?.mask == later.get(id)?.mask or replay.has_write(writes, id)
+    invariant is_in_order(ids, writes)
+    invariant every id in ids[..at] {
+      earlier.get(id)?.mask == later.get(id)?.mask or replay.has_write(writes, id)
     }
 
+    prove rank(ids, controller) == at
+    before = earlier[controller].mask
     after = later[controller].mask
-    if after != snapshot.mask {
-      writes.push(Write { controller, before: snapshot.mask, after })
-    }
+    if after != before { writes.push(Write { controller, before, after }) }
   }
 
   writes

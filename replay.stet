@@ -2,7 +2,7 @@
 
 import ./boards { Board }
 import ./registers { ControllerId, Input, Write }
-import ./wiring { Wiring, differ_only_in_masks, is_masked }
+import ./wiring { Wiring, differ_only_in_masks }
 
 // The word that a controller holds once these writes are made.
 pub spec fn mask_after(board: Board, writes: [Write], id: ControllerId) -> u32? {
@@ -12,10 +12,13 @@ pub spec fn mask_after(board: Board, writes: [Write], id: ControllerId) -> u32? 
 
 // Whether a line is a source that nothing masks once these writes are made.
 pub spec fn is_live_after(wiring: Wiring, writes: [Write], input: Input) -> Bool {
-  wiring.is_source(input) and every hop in wiring.path_from(input) {
-    mask_after(wiring.snapshots, writes, hop.controller) is some(mask)
-      and (mask >> hop.line) % 2 == 0
-  }
+  wiring.is_source(input)
+    and every hop in wiring.path_from(input) { is_open_after(wiring.snapshots, writes, hop) }
+}
+
+// Whether a line's own bit is clear once these writes are made.
+pub spec fn is_open_after(board: Board, writes: [Write], line: Input) -> Bool {
+  mask_after(board, writes, line.controller) is some(mask) and (mask >> line.line) % 2 == 0
 }
 
 // Making the writes turns the first board into the second.
@@ -56,7 +59,7 @@ proof fn own_word_decides(a: Board, b: Board, writes: [Write], id: ControllerId)
 }
 
 // Partway through a pass, each controller holds either its earlier word or its later one.
-proof fn partway(earlier: Board, writes: [Write], later: Board, count: Int, id: ControllerId) {
+pub proof fn partway(earlier: Board, writes: [Write], later: Board, count: Int, id: ControllerId) {
   require is_one_pass(earlier, writes, later), 0 <= count <= writes.size
   claim mask_after(earlier, writes[..count], id)
     == if has_write(writes[..count], id) { later.get(id)?.mask } else { earlier.get(id)?.mask }
@@ -87,48 +90,22 @@ pub proof fn passes_join(
   claim each_changes_its_word(board, first + second)
 }
 
-// A pass that sets bits only takes sources away, and one that clears bits only adds them.
-pub proof fn live_partway(
-  earlier: Wiring,
-  writes: [Write],
-  later: Wiring,
-  lines: Set<Input>,
-  is_set: Bool,
-  count: Int,
-  input: Input,
-) {
-  require earlier.changes_to(later, lines, is_set)
-  require is_one_pass(earlier.snapshots, writes, later.snapshots), 0 <= count <= writes.size
-
-  spec is_live = is_live_after(earlier, writes[..count], input)
-  claim if earlier.is_live(input) and later.is_live(input) { is_live }
-  claim if is_live {
-    if is_set { earlier.is_live(input) } else { later.is_live(input) }
-  }
-
-  if earlier.is_source(input) {
-    prove later.path_from(input) == earlier.path_from(input) and later.is_source(input)
-    prove every hop in earlier.path_from(input) {
-      mask_after(earlier.snapshots, writes[..count], hop.controller) is some(mask)
-        and (((mask >> hop.line) % 2 == 0) == not is_masked(earlier.snapshots, hop)
-          or ((mask >> hop.line) % 2 == 0) == not is_masked(later.snapshots, hop))
-    } by {
-      partway(earlier.snapshots, writes, later.snapshots, count, hop.controller)
-    }
-  }
-}
-
-pub proof fn live_carries_on(
-  wiring: Wiring,
+// It's the same partway through a pass that follows other writes.
+pub proof fn partway_after(
+  board: Board,
   first: [Write],
-  halfway: Wiring,
-  second: [Write],
-  input: Input,
+  earlier: Board,
+  writes: [Write],
+  later: Board,
+  count: Int,
+  id: ControllerId,
 ) {
-  require wiring.has_same_wires(halfway), produces(wiring.snapshots, first, halfway.snapshots)
-  claim is_live_after(wiring, first + second, input) == is_live_after(halfway, second, input)
+  require produces(board, first, earlier)
+  require is_one_pass(earlier, writes, later), 0 <= count <= writes.size
+  claim mask_after(board, first + writes[..count], id)
+    == if has_write(writes[..count], id) { later.get(id)?.mask } else { earlier.get(id)?.mask }
 
-  prove every id: ControllerId {
-    mask_after(wiring.snapshots, first + second, id) == mask_after(halfway.snapshots, second, id)
-  }
+  prove mask_after(board, first + writes[..count], id) == mask_after(earlier, writes[..count], id)
+
+  partway(earlier, writes, later, count, id)
 }

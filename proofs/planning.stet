@@ -1,4 +1,5 @@
-// Why the bits that a plan changes leave just the right sources live.
+// Why the bits that a plan changes leave just the right sources live, and why it's safe to stop
+// after any of its writes.
 
 part of planning
 
@@ -148,47 +149,233 @@ proof fn live_after_both(
   }
 }
 
-// What stays live halfway is live throughout. Until then nothing else is live but what was before,
-// and from then on nothing but what will be after.
-proof fn stop_is_safe(
-  before: Wiring,
+spec fn is_mix(board: Board, ids: Set<ControllerId>, other: Board, mixed: Board) -> Bool {
+  every id: ControllerId {
+    mixed.get(id) == if ids.has(id) { other.get(id) } else { board.get(id) }
+  }
+}
+
+spec fn is_in_order(ids: [ControllerId], writes: [Write]) -> Bool {
+  every i, a in writes {
+    every j, b in writes {
+      if i < j { rank(ids, a.controller) < rank(ids, b.controller) }
+    }
+  }
+}
+
+// Some of the bits are set, and none is cleared.
+spec fn is_still_setting(before: Board, halfway: Board, made: [Write]) -> Bool {
+  every id: ControllerId {
+    word = replay.mask_after(before, made, id)
+    word == before.get(id)?.mask or word == halfway.get(id)?.mask
+  }
+}
+
+// Only folded controllers with a later turn have bits left to set, and no controller with a later
+// turn has cleared any. The writes that only clear bits count as one more turn.
+spec fn is_at_turn(
+  before: Board,
+  halfway: Board,
+  after: Board,
+  twice: [ControllerId],
+  folded: Set<ControllerId>,
+  made: [Write],
+  turn: Int,
+) -> Bool {
+  turn >= 0 and every id: ControllerId {
+    word = replay.mask_after(before, made, id)
+    word == halfway.get(id)?.mask
+      or (word == after.get(id)?.mask and rank(twice, id) <= turn)
+      or (word == before.get(id)?.mask and folded.has(id) and rank(twice, id) > turn)
+  }
+}
+
+// Each state that a plan goes through is one of those two kinds.
+spec fn is_stage(
+  before: Board,
+  halfway: Board,
+  after: Board,
+  twice: [ControllerId],
+  folded: Set<ControllerId>,
+  made: [Write],
+) -> Bool {
+  is_still_setting(before, halfway, made) or any turn: Int {
+    is_at_turn(before, halfway, after, twice, folded, made, turn)
+  }
+}
+
+proof fn stop_is_stage(
+  before: Board,
+  halfway: Board,
+  after: Board,
+  twice: [ControllerId],
+  folded: Set<ControllerId>,
   setting: [Write],
-  halfway: Wiring,
+  early: Board,
+  both: [Write],
+  late: Board,
   clearing: [Write],
+  count: Int,
+) {
+  require is_mix(halfway, folded, before, early), is_mix(halfway, folded, after, late)
+  require replay.is_one_pass(before, setting, early), replay.produces(before, setting, early)
+  require replay.is_one_pass(early, both, late), replay.produces(before, setting + both, late)
+  require replay.is_one_pass(late, clearing, after), is_in_order(twice, both)
+  require every id in folded { twice.has(id) }
+  require 0 <= count <= setting.size + both.size + clearing.size
+
+  spec made = (setting + both + clearing)[..count]
+  claim is_stage(before, halfway, after, twice, folded, made)
+
+  if count <= setting.size {
+    prove made == setting[..count]
+    prove every id: ControllerId {
+      word = replay.mask_after(before, made, id)
+      word == before.get(id)?.mask or word == early.get(id)?.mask
+    } by {
+      replay.partway(before, setting, early, count, id)
+    }
+
+    prove is_still_setting(before, halfway, made)
+  } else if count <= setting.size + both.size {
+    done = count - setting.size
+    turn = rank(twice, both[done - 1].controller)
+    prove made == setting + both[..done]
+    prove every id: ControllerId {
+      word = replay.mask_after(before, made, id)
+      word == if rank(twice, id) <= turn { late.get(id)?.mask } else { early.get(id)?.mask }
+    } by {
+      replay.partway_after(before, setting, early, both, late, done, id)
+    }
+
+    prove is_at_turn(before, halfway, after, twice, folded, made, turn)
+  } else {
+    done = count - setting.size - both.size
+    prove made == setting + both + clearing[..done]
+    prove every id: ControllerId {
+      word = replay.mask_after(before, made, id)
+      word == late.get(id)?.mask or word == after.get(id)?.mask
+    } by {
+      replay.partway_after(before, setting + both, late, clearing, after, done, id)
+    }
+
+    prove is_at_turn(before, halfway, after, twice, folded, made, twice.size)
+  }
+}
+
+// The plan's lines are the right ones, and each folded controller sets its bits in time.
+spec fn is_right_plan(
+  before: Wiring,
+  halfway: Wiring,
   after: Wiring,
   turn_on: [Input],
   turn_off: [Input],
   to_clear: Set<Input>,
   to_set: Set<Input>,
-  count: Int,
-) {
-  require are_right_lines(before, turn_on, turn_off, to_clear, to_set)
-  require before.changes_to(halfway, to_set, true), halfway.changes_to(after, to_clear, false)
-  require replay.is_one_pass(before.snapshots, setting, halfway.snapshots)
-  require replay.is_one_pass(halfway.snapshots, clearing, after.snapshots)
-  require turns(before, turn_on, turn_off, after), 0 <= count <= setting.size + clearing.size
+  twice: [ControllerId],
+  folded: Set<ControllerId>,
+) -> Bool {
+  are_right_lines(before, turn_on, turn_off, to_clear, to_set)
+    and before.changes_to(halfway, to_set, true)
+    and halfway.changes_to(after, to_clear, false)
+    and every line in to_set {
+      if folded.has(line.controller) { folding.is_in_time(before, twice, turn_on, line) }
+    }
+}
 
-  spec made = (setting + clearing)[..count]
+// If a masked source has come on, its path has opened, so any bit that was due by then is set. That
+// includes its own gate, so it's no bystander, and the bit of each live source to turn off.
+proof fn coming_on_is_safe(
+  before: Wiring,
+  halfway: Wiring,
+  after: Wiring,
+  turn_on: [Input],
+  turn_off: [Input],
+  to_clear: Set<Input>,
+  to_set: Set<Input>,
+  twice: [ControllerId],
+  folded: Set<ControllerId>,
+  made: [Write],
+  input: Input,
+) {
+  require is_right_plan(before, halfway, after, turn_on, turn_off, to_clear, to_set, twice, folded)
+  require is_stage(before.snapshots, halfway.snapshots, after.snapshots, twice, folded, made)
+  require replay.is_live_after(before, made, input), not before.is_live(input)
+  claim turn_on.has(input)
+  claim every source in turn_off {
+    not (before.is_live(source) and replay.is_live_after(before, made, source))
+  }
+
+  prove not is_still_setting(before.snapshots, halfway.snapshots, made)
+  prove every turn: Int {
+    if is_at_turn(before.snapshots, halfway.snapshots, after.snapshots, twice, folded, made, turn) {
+      turn_on.has(input) and every source in turn_off {
+        not (before.is_live(source) and replay.is_live_after(before, made, source))
+      }
+    }
+  } by {
+    prove every line: Input {
+      if replay.is_open_after(before.snapshots, made, line) and is_masked(before.snapshots, line) {
+        to_clear.has(line) and rank(twice, line.controller) <= turn
+      }
+    }
+
+    prove every line in to_set { not to_clear.has(line) }
+    prove every line in to_set {
+      if replay.is_open_after(before.snapshots, made, line) {
+        folded.has(line.controller) and rank(twice, line.controller) > turn
+      }
+    }
+
+    folding.path_has_opened(before, twice, input, turn)
+    if is_bystander(before, to_clear, input) { gate_is_harmless(before, to_clear, input) }
+    prove not is_bystander(before, to_clear, input)
+    prove turn_on.has(input)
+    prove folding.opening_of(before, twice, input) <= turn
+  }
+}
+
+// What's live halfway is live throughout, and any other source comes on only when it's safe to.
+proof fn stop_is_safe(
+  before: Wiring,
+  halfway: Wiring,
+  after: Wiring,
+  turn_on: [Input],
+  turn_off: [Input],
+  to_clear: Set<Input>,
+  to_set: Set<Input>,
+  twice: [ControllerId],
+  folded: Set<ControllerId>,
+  made: [Write],
+) {
+  require is_right_plan(before, halfway, after, turn_on, turn_off, to_clear, to_set, twice, folded)
+  require is_stage(before.snapshots, halfway.snapshots, after.snapshots, twice, folded, made)
+  require turns(before, turn_on, turn_off, after)
   claim is_safe_stop(before, made, turn_off, after)
 
+  prove every line: Input {
+    if before.snapshots.has(line.controller) and not is_masked(halfway.snapshots, line) {
+      replay.is_open_after(before.snapshots, made, line)
+    }
+  }
+
   prove every input: Input {
-    halfway.is_live(input) == (before.is_live(input) and not turn_off.has(input))
+    if before.is_live(input) and not turn_off.has(input) {
+      replay.is_live_after(before, made, input)
+    }
   } by {
     live_after_setting(before, halfway, turn_on, turn_off, to_clear, to_set, input)
   }
 
   prove every input: Input {
-    (if halfway.is_live(input) { replay.is_live_after(before, made, input) })
-      and if replay.is_live_after(before, made, input) {
-        if count <= setting.size { before.is_live(input) } else { after.is_live(input) }
+    if replay.is_live_after(before, made, input) and not before.is_live(input) {
+      turn_on.has(input) and every source in turn_off {
+        not (before.is_live(source) and replay.is_live_after(before, made, source))
       }
-  } by {
-    if count <= setting.size {
-      replay.live_partway(before, setting, halfway, to_set, true, count, input)
-    } else {
-      replay.pass_produces(before.snapshots, setting, halfway.snapshots)
-      replay.live_carries_on(before, setting, halfway, clearing[..count - setting.size], input)
-      replay.live_partway(halfway, clearing, after, to_clear, false, count - setting.size, input)
     }
+  } by {
+    coming_on_is_safe(
+      before, halfway, after, turn_on, turn_off, to_clear, to_set, twice, folded, made, input,
+    )
   }
 }
