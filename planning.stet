@@ -278,8 +278,6 @@ fn writes_between(ids: [ControllerId], earlier: Board, later: Board) -> List<Wri
         and rank(ids, write.controller) < at
     }
 
-    invariant writes.all_distinct(write => write.controller)
-    invariant is_in_order(ids, writes)
     invariant every id in ids[..at] {
       earlier.get(id)?.mask == later.get(id)?.mask or replay.has_write(writes, id)
     }

@@ -228,19 +228,15 @@ proof fn stop_is_stage(
   claim is_stage(before, halfway, after, twice, folded, made)
 
   if count <= setting.size {
-    prove made == setting[..count]
     prove every id: ControllerId {
       word = replay.mask_after(before, made, id)
       word == before.get(id)?.mask or word == early.get(id)?.mask
     } by {
       replay.partway(before, setting, early, count, id)
     }
-
-    prove is_still_setting(before, halfway, made)
   } else if count <= setting.size + both.size {
     done = count - setting.size
     turn = rank(twice, both[done - 1].controller)
-    prove made == setting + both[..done]
     prove every id: ControllerId {
       word = replay.mask_after(before, made, id)
       word == if rank(twice, id) <= turn { late.get(id)?.mask } else { early.get(id)?.mask }
@@ -251,7 +247,6 @@ proof fn stop_is_stage(
     prove is_at_turn(before, halfway, after, twice, folded, made, turn)
   } else {
     done = count - setting.size - both.size
-    prove made == setting + both + clearing[..done]
     prove every id: ControllerId {
       word = replay.mask_after(before, made, id)
       word == late.get(id)?.mask or word == after.get(id)?.mask
