@@ -97,9 +97,20 @@ you. A `Plan` has:
 | `tree` | The tree after the writes, which you can plan from again |
 | `new_clashes` | That tree's clashes that include a source which wasn't live before, each with all of its sources. A clash doesn't stop a plan, so look here before you write |
 
-The writes that set bits come first, and then those that clear bits. In each group a controller has
-one write at most, in the order of `ids`, and no write leaves a word unchanged. Only these bits
-change:
+The writes come in three groups, each in the order of `ids`:
+
+1. those that only set bits;
+2. *folded* writes, which set some of a controller's bits and clear others;
+3. those that only clear bits.
+
+A controller has one write at most, unless it wouldn't then be safe to stop. That's when an earlier
+folded write would let through a bystander that this controller has yet to mask, or make a source
+live while this controller has yet to turn one off. Such a controller has two writes, in groups 1
+and 3, and the others are still folded. So if two controllers each turn one source on and another
+off, the second may be written twice. Which controllers are late is judged as if all were folded, so
+such a plan may not be the shortest one that's safe.
+
+No write leaves a word unchanged. Only these bits change:
 
 - Every set bit on the path of a source to turn on is cleared.
 - A live source to turn off has its own bit set.
@@ -172,4 +183,6 @@ to give four controllers their parents. Generated boards with missing snapshots 
 
 Of a plan, it's only tested which line holds a bystander back, that no other bit changes, even of a
 line that a controller lacks, and how the writes are grouped and ordered beyond what makes it safe
-to stop. A plain model checks those on generated trees, and on every state of a small one.
+to stop. That includes which controllers are folded, and that folding adds no write and changes no
+controller's last word. A plain model checks those on generated trees, on every state of a small
+one, and on three controllers in every order.
