@@ -130,9 +130,10 @@ A repeated source counts once, and it's no fault to turn on a live source or tur
 source of a chain 100,000 deep takes about 2 s and 500 MB.
 
 ## What's proved
-- `build` accepts the listed controllers exactly when each has a snapshot, no parent chain loops,
-  every parent is listed, at most one has no parent, and each child feeds a line that its parent
-  has. A rejection names a fault that's really there, of the first kind in the table above that
+- If no read fails, `build` accepts the listed controllers exactly when each has a snapshot, no
+  parent chain loops, every parent is listed, at most one has no parent, and each child feeds a line
+  that its parent has.
+- A rejection names a fault that's really there, of the first kind in the `Problem` table that
   applies. So if no read fails, a loop among the returned snapshots is named whatever else is wrong:
   exactly the controllers of one loop, in order and once each. Of several missing snapshots, the
   first listed is named.
@@ -146,28 +147,36 @@ source of a chain 100,000 deep takes about 2 s and 500 MB.
 - If two unmasked sources have the same vector, both are `:clashing` and are listed under it in
   `clashes`. Nothing else is reported as a clash.
 - `plan` refuses exactly the lists that have a line which isn't a source, or a source in both, and
-  names the line that the table above says.
+  names the line that the `Refusal` table says.
 - After a plan's writes, the live sources are exactly those that were live, with those turned on and
   without those turned off.
 - It's safe to stop after any write. A source that's masked both before and after is never live, one
   that's live both before and after is never masked, and a source being turned off is never live
   together with one that the plan makes live.
 - A plan's tree has the snapshots that its writes produce, and what's proved of routes and clashes
-  holds of it too. Each write is to a listed controller, has the word that it then holds, and
-  changes that word.
-- `new_clashes` is exactly that tree's clashes that have a source which wasn't live before, each
-  with all of its sources.
+  holds of it too.
+- Each write is to a listed controller. Its `before` is the word that the controller holds at that
+  point in the plan, and its `after` is a different word.
+- `new_clashes` has exactly those clashes of the plan's tree that include a source which wasn't live
+  before, each with all of its sources.
 - The package's own code always finishes and never panics, provided that it has enough memory.
 
 ### Where the proofs stop
-The first two are proved for two kinds of `fetch`, both in proved.stet: a lookup in any Map, and a
-read of a port that may give any answer or fail. The count of reads is proved at that port. Your own
-`fetch` isn't proved to return, or to decode its registers correctly. The tree is of the registers
-as each was read, so if they change during `build`, it may show a state that never held all at once,
-and a rejection may name a loop that was never there.
+The proofs know only the controllers that you list, so list them all before you plan. If one that's
+left out feeds a line that a plan unmasks, its sources can come on too, and their clashes aren't
+reported.
 
-A plan is of the masks that its tree holds. If something else has changed one since, a write will
-overwrite that change, so compare each write's `before` with the register if that can happen.
+The rules for `build` and for fetching are proved for two kinds of `fetch`, both in proved.stet: a
+lookup in any Map, and a read of a port that may give any answer or fail. That each controller is
+read just once is proved for the port. Your own `fetch` isn't proved to return, or to decode its
+registers correctly.
+
+The tree is of the registers as each was read. If they change during `build`, it may show a state
+that never held all at once, and a rejection may name a loop that was never there.
+
+A plan is of the masks that its tree holds. If something else has changed one since, a write may
+overwrite that change, or let a bystander through. Comparing each write's `before` with the register
+checks only the controllers that are written, so if masks can change, build again before you plan.
 
 That fetching never changes the snapshots isn't a proof, but a check by the compiler. It refuses a
 `fetch` that edits the caller's data, or calls a port's operation that isn't `readonly`, apart from
