@@ -41,3 +41,60 @@ release ../readme.stet 'must terminate'
 expect_readme_plan
 release ../readme.stet 'must not panic' 'must terminate'
 expect_readme_plan
+
+# A release only proves the code that its program reaches. So this one makes every public call and
+# prints every public type, with both kinds of lookup. A new call belongs here too.
+cat > ../every_call.stet <<'END'
+import local/cascade { ControllerId, Input, Line, LineCount, Snapshot, Tree }
+
+data BusError {}
+
+port Bus {
+  registers_of(id: ControllerId) readonly -> Snapshot? fails BusError
+}
+
+type Simulator { board: Map<ControllerId, Snapshot> }
+
+Simulator is Bus {
+  fn registers_of(self, id: ControllerId) -> Snapshot? fails BusError {
+    if id < 0 { fail BusError {} }
+    @board.get(id)
+  }
+}
+
+fn use_tree(tree: Tree, lines: [Input]) {
+  Console.print("{tree.sources()} {tree.routes()} {tree.clashes}")
+  for line in lines {
+    if tree.route(line) is some(route) { Console.print("{route}") }
+  }
+
+  plan = tree.plan(lines, tree.sources().filter(source => source.line == 0)) catch refusal {
+    Console.print("{refusal}")
+    return
+  }
+
+  Console.print("{plan.writes} {plan.new_clashes} {plan.tree.plan(turn_off: lines).writes}")
+}
+
+fn main() {
+  // The prover can assume nothing of the board or the lists, since they come from outside.
+  numbers = Env.args().filter_map(arg => arg.to_int())
+  lines = numbers.filter_map(n => Line.of(n).map(line => Input { controller: n / 2, line }))
+  var board = Map<ControllerId, Snapshot>()
+  for at, id in numbers {
+    line_count = LineCount.of(id) else continue
+    board[id] = Snapshot { parent: lines.get(at), mask: u32.wrap(id), vector_base: 0, line_count }
+  }
+
+  tree = cascade.build(numbers, id => board.get(id)) catch problem {
+    Console.print("{problem}")
+    return
+  }
+
+  use_tree(tree, lines)
+  with Bus = Simulator { board } {
+    use_tree(cascade.build(numbers, id => Bus.registers_of(id)), lines)
+  }
+}
+END
+release ../every_call.stet 'must not panic' 'must terminate'
