@@ -31,6 +31,8 @@ still to be turned off. So controller 1 keeps its two writes, as rule 12 says.
     bits, each group in the order of the ids. Where that keeps rule 8 with every controller's two
     writes folded, they all are. Otherwise a controller keeps its two writes if its folded one would
     set a bit too late for rule 8, and the rest are folded.
+13. A program that adds the package can be released under `must not panic`, `must terminate` or
+    both, whichever of the package's calls it makes.
 
 ## Other rules
 - An id that's listed more than once counts once, and is fetched once.

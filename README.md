@@ -159,7 +159,9 @@ source of a chain 100,000 deep takes about 2 s and 500 MB.
   point in the plan, and its `after` is a different word.
 - `new_clashes` has exactly those clashes of the plan's tree that include a source which wasn't live
   before, each with all of its sources.
-- The package's own code always finishes and never panics, provided that it has enough memory.
+- The package's own code always finishes and never panics, provided that it has enough memory. So a
+  program that adds the package can say `must not panic`, `must terminate` or both. Its release
+  proves that again for its own calls, and test/strict.sh checks that it can.
 
 ### Where the proofs stop
 The proofs know only the controllers that you list, so list them all before you plan. If one that's

@@ -195,11 +195,11 @@ pub fn Tree.route(self, source: Input) -> Route? {
   claim (result is not none) == @wiring.is_source(source)
   claim if result is some(route) { route.source == source and @is_right(route) }
 
-  if @wiring.is_source(source) { @trace(source) } else { none }
+  if @wiring.has_source(source) { @trace(source) } else { none }
 }
 
 fn Tree.trace(self, source: Input) -> Route {
-  require @wiring.is_source(source)
+  require @wiring.has_source(source)
   claim result.source == source and @is_right(result)
 
   path = @wiring.path(source)

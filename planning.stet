@@ -29,11 +29,11 @@ pub fn check_lists(wiring: Wiring, turn_on: [Input], turn_off: [Input]) fails Re
   claim succeeds == can_plan(wiring, turn_on, turn_off)
   claim if fails refusal { is_first_refusal(wiring, turn_on, turn_off, refusal) }
 
-  if turn_on.find_where(input => not wiring.is_source(input)) is some(at) {
+  if turn_on.find_where(input => not wiring.has_source(input)) is some(at) {
     fail :not_a_source(turn_on[at])
   }
 
-  if turn_off.find_where(input => not wiring.is_source(input)) is some(at) {
+  if turn_off.find_where(input => not wiring.has_source(input)) is some(at) {
     fail :not_a_source(turn_off[at])
   }
 

@@ -126,8 +126,8 @@ pub fn Wiring.with_bits(self, lines: Set<Input>, is_set: Bool) -> Wiring {
   changed
 }
 
-pub fn Wiring.is_source(self, input: Input) -> Bool {
-  claim result == (has_line(@snapshots, input) and not is_fed(@snapshots, input))
+pub fn Wiring.has_source(self, input: Input) -> Bool {
+  claim result == @is_source(input)
 
   snapshot = @snapshots.get(input.controller) else return false
   snapshot.has_line(input.line) and not @cascade_lines.has(input)
@@ -153,7 +153,7 @@ pub fn Wiring.sources(self) -> List<Input> {
       }
 
       input = Input { controller, line }
-      if @is_source(input) { sources.push(input) }
+      if @has_source(input) { sources.push(input) }
     }
   }
 
@@ -219,6 +219,13 @@ pub fn Wiring.vector(self, input: Input) -> Vector {
   require @snapshots.has(input.controller)
 
   @snapshots[input.controller].vector(input.line)
+}
+
+// Claims use this, and code uses has_source. If a `proved require` reached the package's own code,
+// its proof would suppose that the code returns. A user's `must not panic` or `must terminate`
+// then couldn't be proved, as test/strict.sh would show.
+pub spec fn Wiring.is_source(self, input: Input) -> Bool {
+  has_line(@snapshots, input) and not is_fed(@snapshots, input)
 }
 
 // Whether a line is a source that reaches the processor with this vector.
