@@ -110,6 +110,40 @@ test "a controller that keeps two writes doesn't stop the others from being fold
     == [write(1, 0x10, 0xff), write(2, 0x01, 0xfe), write(0, 0x0c, 0x01), write(1, 0xff, 0xef)]
 }
 
+// Each controller after the first feeds line 2 of the one before it.
+fn chain(masks: [u32]) -> List<(ControllerId, Snapshot)> {
+  List.filled_by(masks.size, id => {
+    base = u32(0x20 + 8 * id)
+    (id, if id == 0 { root(masks[id], base, 8) } else { child(id - 1, 2, masks[id], base, 8) })
+  })
+}
+
+test "a controller is folded if one above it keeps its path shut until the last group" {
+  three_deep = chain([0x04, 0x04, 0x10])
+  expect tree_of(three_deep).plan([input(2, 4)], [input(0, 0)]).writes
+    == [write(1, 0x04, 0xff), write(0, 0x04, 0x01), write(2, 0x10, 0xef), write(1, 0xff, 0xfb)]
+  expect tree_of(three_deep.reversed()).plan([input(2, 4)], [input(0, 0)]).writes
+    == [write(2, 0x10, 0xef), write(1, 0x04, 0xfb), write(0, 0x04, 0x01)]
+  expect tree_of(chain([0x04, 0x04, 0x04, 0x10])).plan([input(3, 4)], [input(0, 0)]).writes == [
+    write(1, 0x04, 0xff),
+    write(0, 0x04, 0x01),
+    write(2, 0x04, 0xfb),
+    write(3, 0x10, 0xef),
+    write(1, 0xff, 0xfb),
+  ]
+}
+
+test "a controller is folded if another's two writes keep a source from coming on before it" {
+  tree = three([0x04, 0x10, 0xef], [0, 1, 2])
+  expect tree.plan([mouse, input(2, 5)], [input(0, 0), input(2, 4)]).writes
+    == [write(1, 0x10, 0xff), write(0, 0x04, 0x01), write(2, 0xef, 0xdf), write(1, 0xff, 0xef)]
+}
+
+test "a controller keeps two writes if the one above it only sets bits, and so holds nothing back" {
+  expect tree_of(chain([0x04, 0x00, 0x10])).plan([input(2, 4)], [input(0, 0)]).writes
+    == [write(1, 0x00, 0xfb), write(2, 0x10, 0xff), write(0, 0x04, 0x01), write(2, 0xff, 0xef)]
+}
+
 // Controller 2 feeds line 3 of the pair's second.
 fn with_branch(mask: u32) -> Tree {
   tree_of(pair(0x04, 0xe7) + [(2, child(1, 3, mask, 0x30, lines: 8))])
