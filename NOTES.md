@@ -1,12 +1,5 @@
 # Notes
 
-## Open question
-Should a plan fold every controller's two writes, even where it's then not safe to stop? The ticket
-that asked for folding says to fold them all, but doesn't name rule 8, so rule 8 wins where the two
-clash. Give a PC's pair the masks 0x01 and 0xef, turn on 0:0 and 1:5, and turn off 0:1 and 1:4.
-Whichever of two folded writes came first would make a source live while the other controller's is
-still to be turned off. So controller 1 keeps its two writes, as rule 12 says.
-
 ## Rules that must always hold
 1. A parent chain that loops is rejected. If no read fails and the returned snapshots hold a loop,
    the rejection names the controllers of a loop, whatever else is wrong. Sound wiring is never
@@ -28,10 +21,13 @@ still to be turned off. So controller 1 keeps its two writes, as rule 12 says.
 11. Folding changes no controller's last word, and so neither the tree nor the new clashes. It never
     adds a write.
 12. A plan has the writes that only set bits, then the folded ones, and then those that only clear
-    bits, each group in the order of the ids. Where that keeps rule 8 with every controller's two
-    writes folded, they all are. Otherwise a controller keeps its two writes if its folded one would
-    set a bit too late for rule 8, and the rest are folded.
-13. A program that adds the package can be released under `must not panic`, `must terminate` or
+    bits, each group in the order of the ids. That holds even where another order would save a
+    write.
+13. A controller is written twice only if folding its two writes, with the rest of the plan as it
+    is, would break rule 8. Those that have bits both to set and to clear are taken in the order of
+    the ids. Each is folded if that keeps rule 8, with the earlier ones as already decided and the
+    later ones written twice.
+14. A program that adds the package can be released under `must not panic`, `must terminate` or
     both, whichever of the package's calls it makes.
 
 ## Other rules

@@ -261,63 +261,71 @@ fn fold(setting: [Write], clearing: [Write], kept_apart: [ControllerId]) -> List
     + clearing.filter(write => not ids.has(write.controller))
 }
 
-// Makes the writes one at a time, and returns each source that's ever live when it mustn't be.
-fn strays(board: Board, writes: [Write], turn_on: [Input], turn_off: [Input]) -> List<Input> {
+// Makes the writes one at a time, and looks at what's live after each.
+fn is_safe_to_stop(board: Board, writes: [Write], turn_on: [Input], turn_off: [Input]) -> Bool {
   before = Set.of(live_sources(board))
-  var now = copy board, found = List<Input>()
+  wanted = before.union(Set.of(turn_on)).difference(Set.of(turn_off))
+  var now = copy board
   for write in writes {
     edit entry = now.first_where(entry => entry.0 == write.controller) else panic("it's listed")
     entry.1.mask = write.after
 
-    live = live_sources(now)
-    gained = live.filter(source => not before.has(source))
-    found.append(gained.filter(source => not turn_on.has(source)))
-    if gained.any(source => turn_on.has(source)) {
-      found.append(live.filter(source => before.has(source) and turn_off.has(source)))
+    live = Set.of(live_sources(now))
+    if not before.union(wanted).has_all(live) { return false }
+    if not live.has_all(before.intersection(wanted)) { return false }
+    if live.has_any(Set.of(turn_off)) and live.has_any(wanted.difference(before)) { return false }
+  }
+
+  true
+}
+
+fn written_twice(writes: [Write]) -> List<ControllerId> {
+  writes.group_by(write => write.controller).filter((_, own) => own.size > 1).keys()
+}
+
+// Tries folding each controller in turn, with the later ones still written twice.
+fn writes_for(board: Board, turn_on: [Input], turn_off: [Input]) -> List<Write> {
+  (setting, clearing) = unfolded_writes(board, turn_on, turn_off)
+  var kept_apart = written_twice(setting + clearing)
+  for (id, _) in board {
+    if not kept_apart.has(id) { continue }
+    others = kept_apart.filter(other => other != id)
+    if is_safe_to_stop(board, fold(setting, clearing, others), turn_on, turn_off) {
+      kept_apart = others
     }
   }
 
-  found
+  fold(setting, clearing, kept_apart)
 }
 
-// Tries folding every pair. If that lets a source stray, the controller that was to mask it keeps
-// its two writes.
-fn writes_for(board: Board, turn_on: [Input], turn_off: [Input]) -> List<Write> {
-  (setting, clearing) = unfolded_writes(board, turn_on, turn_off)
-  all_folded = fold(setting, clearing, [])
-  late = strays(board, all_folded, turn_on, turn_off)
-    .flat_map(source => path_of(board, source))
-    .filter(hop => setting.any(write => {
-      write.controller == hop.controller and ((write.before ^ write.after) >> hop.line) % 2 == 1
-    }))
-
-  fold(setting, clearing, late.map(hop => hop.controller))
-}
-
-// Makes a plan's writes one at a time, and checks what's live after each.
 fn expect_safe_plan(board: Board, turn_on: [Input], turn_off: [Input]) {
   plan = tree_of(board).plan(turn_on, turn_off)
+  expect is_safe_to_stop(board, plan.writes, turn_on, turn_off)
+
+  // No second write is needless.
+  (setting, clearing) = unfolded_writes(board, turn_on, turn_off)
+  twice = written_twice(plan.writes)
+  for id in twice {
+    shorter = fold(setting, clearing, twice.filter(other => other != id))
+    expect not is_safe_to_stop(board, shorter, turn_on, turn_off)
+  }
+
   expect plan.writes == writes_for(board, turn_on, turn_off)
 
   // Folding adds no write, and changes no controller's last word.
-  (setting, clearing) = unfolded_writes(board, turn_on, turn_off)
   expect plan.writes.size <= setting.size + clearing.size
   expect Map.of(plan.writes, write => (write.controller, write.after))
     == Map.of(setting + clearing, write => (write.controller, write.after))
 
-  before = Set.of(live_sources(board))
-  wanted = before.union(Set.of(turn_on)).difference(Set.of(turn_off))
   var now = copy board
   for write in plan.writes {
     edit entry = now.first_where(entry => entry.0 == write.controller) else panic("it's listed")
     expect entry.1.mask == write.before
     entry.1.mask = write.after
-
-    live = Set.of(live_sources(now))
-    expect before.union(wanted).has_all(live) and live.has_all(before.intersection(wanted))
-    expect not (live.has_any(Set.of(turn_off)) and live.has_any(wanted.difference(before)))
   }
 
+  before = Set.of(live_sources(board))
+  wanted = before.union(Set.of(turn_on)).difference(Set.of(turn_off))
   expect Set.of(live_sources(now)) == wanted
   fresh = tree_of(now)
   expect plan.tree.routes() == fresh.routes()
@@ -391,5 +399,29 @@ test "plans for three controllers in any order agree with the model" {
 
       expect_safe_plan(board, turn_on, turn_off)
     }
+  }
+}
+
+// In a larger tree, one controller's two writes can decide another's, and that one a third's. Few
+// drawn plans have that many bits to set and clear, so these boards are made to.
+test "plans that keep many controllers busy agree with the model" (seed: u32) {
+  var rng = random.new(seed)
+  for _ in 0..10 {
+    // Line 0 is masked and line 1 isn't. Children feed line 2, which is usually masked.
+    var board: Board = [], turn_on = List<Input>(), turn_off = List<Input>()
+    for id in 0..4 + rng.below(5) {
+      mask: u32 = if rng.below(4) == 0 { 0b001 } else { 0b101 }
+      parent = max(0, id - 1 - rng.below(3))
+      board.push((id, if id == 0 { root(mask, 0, 3) } else { child(parent, 2, mask, 0, 3) }))
+      if rng.below(2) == 0 { turn_on.push(input(id, 0)) }
+      match rng.below(4) {
+        0 => turn_on.push(input(id, 1))
+        1 | 2 => turn_off.push(input(id, 1))
+        else => {}
+      }
+    }
+
+    rng.shuffle(edit board)
+    expect_safe_plan(board, turn_on, turn_off)
   }
 }
