@@ -106,9 +106,10 @@ The writes come in three groups, each in the order of `ids`:
 A controller has one write at most, unless it wouldn't then be safe to stop. That's when an earlier
 folded write would let through a bystander that this controller has yet to mask, or make a source
 live while this controller has yet to turn one off. Such a controller has two writes, in groups 1
-and 3, and the others are still folded. So if two controllers each turn one source on and another
-off, the second may be written twice. Which controllers are late is judged as if all were folded, so
-such a plan may not be the shortest one that's safe.
+and 3. So if two controllers each turn one source on and another off, the second may be written
+twice. The controllers that have bits both to set and to clear are taken in the order of `ids`. Each
+is folded if the plan is then safe to stop, with the earlier ones as already decided and the later
+ones written twice. The groups keep that order even where another would save a write.
 
 No write leaves a word unchanged. Only these bits change:
 
@@ -194,6 +195,6 @@ to give four controllers their parents. Generated boards with missing snapshots 
 
 Of a plan, it's only tested which line holds a bystander back, that no other bit changes, even of a
 line that a controller lacks, and how the writes are grouped and ordered beyond what makes it safe
-to stop. That includes which controllers are folded, and that folding adds no write and changes no
-controller's last word. A plain model checks those on generated trees, on every state of a small
-one, and on three controllers in every order.
+to stop. That includes which controllers are folded, that no second write is needless, and that
+folding adds no write and changes no controller's last word. A plain model checks those on generated
+trees, on every state of a small one, and on three controllers in every order.

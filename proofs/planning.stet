@@ -171,8 +171,8 @@ spec fn is_still_setting(before: Board, halfway: Board, made: [Write]) -> Bool {
   }
 }
 
-// Only folded controllers with a later turn have bits left to set, and no controller with a later
-// turn has cleared any. The writes that only clear bits count as one more turn.
+// Only folded controllers with a later turn have bits left to set, and only those that have had
+// their turn have cleared any. The writes that only clear bits count as one more turn.
 spec fn is_at_turn(
   before: Board,
   halfway: Board,
@@ -185,7 +185,7 @@ spec fn is_at_turn(
   turn >= 0 and every id: ControllerId {
     word = replay.mask_after(before, made, id)
     word == halfway.get(id)?.mask
-      or (word == after.get(id)?.mask and rank(twice, id) <= turn)
+      or (word == after.get(id)?.mask and folding.clearing_turn_of(twice, folded, id) <= turn)
       or (word == before.get(id)?.mask and folded.has(id) and rank(twice, id) > turn)
   }
 }
@@ -274,7 +274,7 @@ spec fn is_right_plan(
     and before.changes_to(halfway, to_set, true)
     and halfway.changes_to(after, to_clear, false)
     and every line in to_set {
-      if folded.has(line.controller) { folding.is_in_time(before, twice, turn_on, line) }
+      if folded.has(line.controller) { folding.is_in_time(before, twice, folded, turn_on, line) }
     }
 }
 
@@ -311,7 +311,7 @@ proof fn coming_on_is_safe(
   } by {
     prove every line: Input {
       if replay.is_open_after(before.snapshots, made, line) and is_masked(before.snapshots, line) {
-        to_clear.has(line) and rank(twice, line.controller) <= turn
+        to_clear.has(line) and folding.clearing_turn_of(twice, folded, line.controller) <= turn
       }
     }
 
@@ -322,11 +322,11 @@ proof fn coming_on_is_safe(
       }
     }
 
-    folding.path_has_opened(before, twice, input, turn)
+    folding.path_has_opened(before, twice, folded, input, turn)
     if is_bystander(before, to_clear, input) { gate_is_harmless(before, to_clear, input) }
     prove not is_bystander(before, to_clear, input)
     prove turn_on.has(input)
-    prove folding.opening_of(before, twice, input) <= turn
+    prove folding.opening_of(before, twice, folded, input) <= turn
   }
 }
 

@@ -9,8 +9,9 @@ fn check(holds: Bool, what: Str) {
 }
 
 // Each controller feeds line 0 of the next, so controller 0 is the deepest. No vector is shared.
-fn chain(mask_of: readonly fn(ControllerId) -> u32) -> Tree {
-  cascade.build(List.filled_by(size, id => id), id => Snapshot {
+fn chain(mask_of: readonly fn(ControllerId) -> u32, is_top_first: Bool = false) -> Tree {
+  ids = List.filled_by(size, at => if is_top_first { size - 1 - at } else { at })
+  cascade.build(ids, id => Snapshot {
     parent: if id == size - 1 { none } else { Input { controller: id + 1, line: 0 } },
     mask: mask_of(id),
     vector_base: u32(32 * id),
@@ -66,6 +67,25 @@ fn fold_a_chain() {
   )
 }
 
+// Every controller has bystanders to mask, and a source to turn on. The top's folded write opens
+// the upper half of the chain, which is too soon for that half. Its last controller then keeps the
+// lower half shut, so all of those are folded.
+fn fold_half_a_chain() {
+  half = size / 2
+  tree = chain(id => if id == size - 1 or id == half { 0b11 } else { 0b10 }, is_top_first: true)
+  plan = tree.plan(
+    turn_on: List.filled_by(size, id => Input { controller: id, line: 1 }),
+    turn_off: [Input { controller: size - 1, line: 2 }],
+  )
+
+  late = List.filled_by(half - 1, at => size - 2 - at)
+  folded = [size - 1] + List.filled_by(half, at => half - 1 - at)
+  check(
+    plan.writes.map(write => write.controller) == late + folded + late,
+    "two writes for each controller of the upper half but the top, and one for the rest",
+  )
+}
+
 fn clash_everywhere() {
   star = cascade.build(List.filled_by(size, id => id), id => Snapshot {
     parent: if id == 0 { none } else { Input { controller: 0, line: 0 } },
@@ -82,5 +102,6 @@ fn main() {
   swap_halves()
   hold_back_a_chain()
   fold_a_chain()
+  fold_half_a_chain()
   clash_everywhere()
 }
