@@ -119,6 +119,10 @@ No write leaves a word unchanged. Only these bits change:
   Of the lines on its path that are on no turned-on source's path, the one nearest the processor has
   its bit set.
 
+Turning a masked source on and then off again brings back the live sources, but may not bring back
+the mask words. To get those back, go through the first plan's writes from last to first and write
+each one's `before`, in place of the second plan, which may write controllers that the first didn't.
+
 A repeated source counts once, and it's no fault to turn on a live source or turn off a masked one.
 `plan` fails with a `Refusal` for the first of these that applies:
 
@@ -167,7 +171,8 @@ source of a chain 100,000 deep takes about 2 s and 500 MB.
 ### Where the proofs stop
 The proofs know only the controllers that you list, so list them all before you plan. If one that's
 left out feeds a line that a plan unmasks, its sources can come on too, and their clashes aren't
-reported.
+reported. And a line that only unlisted controllers feed is taken for a source, so turning it off
+silences all of their sources.
 
 The rules for `build` and for fetching are proved for two kinds of `fetch`, both in proved.stet: a
 lookup in any Map, and a read of a port that may give any answer or fail. That each controller is

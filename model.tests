@@ -332,6 +332,14 @@ fn expect_safe_plan(board: Board, turn_on: [Input], turn_off: [Input]) {
   expect plan.tree.clashes.entry_list() == fresh.clashes.entry_list()
   expect plan.new_clashes.entry_list()
     == fresh.clashes.entry_list().filter(clash => not before.has_all(Set.of(clash.value)))
+
+  // Writing each earlier word, from last to first, undoes the plan.
+  for write in reverse plan.writes {
+    edit entry = now.first_where(entry => entry.0 == write.controller) else panic("it's listed")
+    entry.1.mask = write.before
+  }
+
+  expect now == board
 }
 
 test "any plan agrees with the model, and is safe to stop after any write" (

@@ -202,6 +202,28 @@ test "with nothing to change, there are no writes" {
   expect tree_of([]).plan().writes.is_empty()
 }
 
+test "turning off a line that an unlisted controller feeds masks that line" {
+  board = Map.of_pairs(pair(0, 0))
+  expect cascade.build([0], id => board.get(id)).plan(turn_off: [input(0, 2)]).writes
+    == [write(0, 0x00, 0x04)]
+}
+
+test "the opposite plan brings back the live sources, but not the mask words" {
+  tree = tree_of(pair(0x04, 0x10))
+  on = tree.plan(turn_on: [mouse])
+  off = on.tree.plan(turn_off: [mouse])
+  expect on.writes == [write(1, 0x10, 0xef), write(0, 0x04, 0x00)]
+  expect off.writes == [write(1, 0xef, 0xff)]
+  expect answer_alike(off.tree, tree_of(pair(0x00, 0xff)))
+  expect live_count(off.tree) == live_count(tree)
+}
+
+test "the opposite plan may write a controller that the first plan didn't" {
+  on = tree_of(pair(0x04, 0xef)).plan(turn_on: [mouse])
+  expect on.writes == [write(0, 0x04, 0x00)]
+  expect on.tree.plan(turn_off: [mouse]).writes == [write(1, 0xef, 0xff)]
+}
+
 test "a line that's fed, absent or on an unlisted controller is refused" {
   line = each(input(0, 2), input(0, 8), input(9, 0))
   tree = tree_of(pair(0, 0))
