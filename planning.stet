@@ -104,6 +104,7 @@ fn lines_on_paths(wiring: Wiring, sources: [Input]) -> Set<Input> {
 
   var lines = Set<Input>()
   for at, source in sources {
+    // Each earlier climb got to the processor, so a later one loses nothing by stopping at it.
     invariant covers_paths(wiring, sources[..at], lines)
 
     var next: Input? = source

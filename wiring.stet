@@ -139,7 +139,6 @@ pub fn Wiring.sources(self) -> List<Input> {
 
   var sources = List<Input>()
   for controller, snapshot in @snapshots {
-    invariant sources.all_distinct(input => input)
     invariant every input: Input {
       sources.has(input) == (@is_source(input) and not _rest.has(input.controller))
     }

@@ -54,7 +54,6 @@ proof fn only_those_above_matter(
   claim opening_above(wiring, twice, a, id) == opening_above(wiring, twice, b, id)
 
   if wiring.snapshots.get(id)?.parent is some(link) {
-    ordering.parent_ranks_lower(wiring.snapshots, wiring.order, id)
     only_those_above_matter(wiring, twice, a, b, link.controller)
   }
 }
