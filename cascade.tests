@@ -1,20 +1,16 @@
-import ./helpers { Bus, FakeBus, child, input, read_tree, root, tree_of }
+import ./helpers { Bus, FakeBus, chain, child, input, numbered, read_tree, root, tree_of }
 
 test "a loop is rejected, even beside a sound tree" {
-  expect tree_of([(1, child(1, 0))]) fails :parent_loop([1])
-  expect tree_of([
-    (0, root()),
-    (1, child(2, 0)),
-    (2, child(3, 5)),
-    (3, child(2, 1)),
-  ]) fails :parent_loop([2, 3])
+  expect tree_of(Map.of_pairs([(1, child(1, 0))])) fails :parent_loop([1])
+  board = numbered([root(), child(2, 0), child(3, 5), child(2, 1)])
+  expect tree_of(board) fails :parent_loop([2, 3])
 }
 
 test "a loop is reported ahead of the other faults in the wiring" {
-  board = [(0, root()), (1, root()), (2, child(99, 0)), (3, child(4, 0)), (4, child(3, 0))]
+  board = numbered([root(), root(), child(99, 0), child(4, 0), child(3, 0)])
   expect tree_of(board) fails :parent_loop([3, 4])
-  expect tree_of(board[..3]) fails :unknown_parent(2, 99)
-  expect tree_of(board[..2]) fails :two_roots(0, 1)
+  expect tree_of(board, ids: [0, 1, 2]) fails :unknown_parent(2, 99)
+  expect tree_of(board, ids: [0, 1]) fails :two_roots(0, 1)
 }
 
 test "a parent has to be listed, even if the lookup knows it" {
@@ -35,16 +31,17 @@ test "the lookup's own failure reaches the caller" {
   }) fails Unreadable { id: 5 }
 }
 
-fn pair_on_a_bus() -> FakeBus {
-  FakeBus { board: Map.of_pairs([(0, root(base: 0x20)), (1, child(0, 2, mask: 0b10, base: 0x3f))]) }
+// Controller 1's first vector is controller 0's last, and its line 1 is masked.
+fn overlapping_bus() -> FakeBus {
+  FakeBus { board: numbered([root(base: 0x20), child(0, 2, mask: 0b10, base: 0x3f)]) }
 }
 
-test "each listed controller is fetched once" with Bus = pair_on_a_bus() {
+test "each listed controller is fetched once" with Bus = overlapping_bus() {
   _ = read_tree([1, 0, 1, 0, 0])
   expect Bus.registers_of.calls.map(call => call.args.id) == [1, 0]
 }
 
-test "registers that are read through a port give their routes" with Bus = pair_on_a_bus() {
+test "registers that are read through a port give their routes" with Bus = overlapping_bus() {
   tree = read_tree([1, 0])
   expect tree.route(input(1, 0))?.outcome == :clashing(0x3f)
   expect tree.route(input(1, 1))?.outcome == :masked(input(1, 1))
@@ -54,7 +51,7 @@ test "registers that are read through a port give their routes" with Bus = pair_
 }
 
 test "a tree keeps the registers that were read, even if they then change"
-    with Bus = pair_on_a_bus() {
+    with Bus = overlapping_bus() {
   Bus.registers_of.answer_next(root(mask: 0b100))
   earlier = read_tree([0, 1, 0])
   later = read_tree([0, 1])
@@ -63,7 +60,7 @@ test "a tree keeps the registers that were read, even if they then change"
 }
 
 test "reading goes on past a missing snapshot, and doesn't ask for it again"
-    with Bus = pair_on_a_bus() {
+    with Bus = overlapping_bus() {
   expect read_tree([0, 7, 8, 7, 1]) fails :no_snapshot(7)
   expect Bus.registers_of.calls.map(call => call.args.id) == [0, 7, 8, 1]
 }
@@ -93,7 +90,7 @@ port FaultyBus {
   registers_of(id: ControllerId) readonly -> Snapshot? fails Unreadable
 }
 
-data BrokenAt { id: ControllerId, board: Map<ControllerId, Snapshot> }
+data BrokenAt { id: ControllerId, board: Board }
 
 BrokenAt is FaultyBus {
   fn registers_of(self, id: ControllerId) -> Snapshot? fails Unreadable {
@@ -117,26 +114,28 @@ test "a rejection names the controllers" {
     == "controller 1 feeds line 8, which controller 0 doesn't have"
 }
 
-// Controller 2 feeds line 5 of controller 1, which feeds line 31 of controller 0.
-fn three_levels(top_mask: u32, middle_mask: u32, bottom_mask: u32) -> Tree {
-  tree_of([
-    (2, child(1, 5, mask: bottom_mask, base: 0x80)),
-    (0, root(mask: top_mask, base: 0x20)),
-    (1, child(0, 31, mask: middle_mask, base: 0x40)),
+// Three controllers of 32 lines. Controller 2 feeds 1:5, and controller 1 feeds 0:31.
+fn wide_chain(top_mask: u32, middle_mask: u32, bottom_mask: u32) -> Tree {
+  board = numbered([
+    root(mask: top_mask, base: 0x20),
+    child(0, 31, mask: middle_mask, base: 0x40),
+    child(1, 5, mask: bottom_mask, base: 0x80),
   ])
+
+  tree_of(board, ids: [2, 0, 1])
 }
 
 test "a source's vector comes from its own controller" {
   path: List<Input> = [input(2, 3), input(1, 5), input(0, 31)]
-  expect three_levels(0, 0, 0).route(input(2, 3))
+  expect wide_chain(0, 0, 0).route(input(2, 3))
     == Route { source: input(2, 3), path, outcome: :delivered(0x83) }
 }
 
 test "the mask nearest the source is the one reported, with the whole path" {
   (tree, blocker) = each(
-    (three_levels(1 << 31, 1 << 5, 1 << 3), input(2, 3)),
-    (three_levels(1 << 31, 1 << 5, 0), input(1, 5)),
-    (three_levels(1 << 31, 0, 0), input(0, 31)),
+    (wide_chain(1 << 31, 1 << 5, 1 << 3), input(2, 3)),
+    (wide_chain(1 << 31, 1 << 5, 0), input(1, 5)),
+    (wide_chain(1 << 31, 0, 0), input(0, 31)),
   )
 
   path: List<Input> = [input(2, 3), input(1, 5), input(0, 31)]
@@ -144,12 +143,12 @@ test "the mask nearest the source is the one reported, with the whole path" {
 }
 
 test "masks on other lines don't block a source" {
-  tree = three_levels(~(u32(1) << 31), ~(u32(1) << 5), ~(u32(1) << 3))
+  tree = wide_chain(~(u32(1) << 31), ~(u32(1) << 5), ~(u32(1) << 3))
   expect tree.route(input(2, 3))?.outcome == :delivered(0x83)
 }
 
 test "a line that a child feeds isn't a source, and nor is an unlisted controller's" {
-  tree = three_levels(0, 0, 0)
+  tree = wide_chain(0, 0, 0)
   expect tree.route(input(1, 5)) is none and tree.route(input(9, 0)) is none
   expect tree.sources().size == 3 * 32 - 2
   expect tree.routes().map(route => route.source) == tree.sources()
@@ -157,20 +156,20 @@ test "a line that a child feeds isn't a source, and nor is an unlisted controlle
 }
 
 test "controllers that share a parent's line are blocked together" {
-  tree = tree_of([(0, root(mask: 0b100)), (1, child(0, 2)), (2, child(0, 2))])
+  tree = tree_of(numbered([root(mask: 0b100), child(0, 2), child(0, 2)]))
   expect tree.route(input(each(1, 2), 0))?.outcome == :masked(input(0, 2))
 }
 
-test "no controllers give no routes" { expect tree_of([]).routes().is_empty() }
+test "no controllers give no routes" { expect tree_of(Map()).routes().is_empty() }
 
 test "a route prints as one line" {
-  routes = three_levels(0, 0, 0b10).routes()
+  routes = wide_chain(0, 0, 0b10).routes()
   expect "{routes[0]}" == "2:0 -> 1:5 -> 0:31, vector 0x80"
   expect "{routes[1]}" == "2:1 -> 1:5 -> 0:31, masked by controller 2 at line 1"
 }
 
 test "overlapping bases clash on just the vectors that they share" {
-  tree = tree_of([(0, root(base: 0x20)), (1, child(0, 2, base: 0x3f))])
+  tree = tree_of(numbered([root(base: 0x20), child(0, 2, base: 0x3f)]))
   expect tree.clashes.keys() == [0x3f] and tree.clashes[0x3f] == [input(0, 31), input(1, 0)]
   expect tree.route(input(0, 31))?.outcome == :clashing(0x3f)
   expect tree.route(input(1, 1))?.outcome == :delivered(0x40)
@@ -178,25 +177,26 @@ test "overlapping bases clash on just the vectors that they share" {
 }
 
 test "a clash names all of its sources" {
-  tree = tree_of([(0, root()), (1, child(0, 2)), (2, child(0, 2))])
+  tree = tree_of(numbered([root(), child(0, 2), child(0, 2)]))
   expect tree.clashes[7] == [input(0, 7), input(1, 7), input(2, 7)]
   expect tree.clashes[2] == [input(1, 2), input(2, 2)]  // The line that they feed has no vector.
 }
 
 test "a source that is masked at any level can't clash" {
   (top_mask, middle_mask, bottom_mask) = each((4, 0, 0), (0, 8, 0), (0, 0, 1))
-  tree = tree_of([
-    (2, child(1, 3, mask: u32(bottom_mask), base: 0x3f)),
-    (1, child(0, 2, mask: u32(middle_mask), base: 0x100)),
-    (0, root(mask: u32(top_mask), base: 0x20)),
+  board = numbered([
+    root(mask: u32(top_mask), base: 0x20),
+    child(0, 2, mask: u32(middle_mask), base: 0x100),
+    child(1, 3, mask: u32(bottom_mask), base: 0x3f),
   ])
 
+  tree = tree_of(board, ids: [2, 1, 0])
   expect tree.clashes.is_empty()
   expect tree.route(input(0, 31))?.outcome == :delivered(0x3f)
 }
 
 test "vectors past the largest base don't wrap around into a clash" {
-  tree = tree_of([(0, root()), (1, child(0, 31, base: 0xffff_ffff))])
+  tree = tree_of(numbered([root(), child(0, 31, base: 0xffff_ffff)]))
   expect tree.clashes.is_empty()
   expect tree.route(input(1, 1))?.outcome == :delivered(0x1_0000_0000)
 }
@@ -207,50 +207,51 @@ test "a line count runs from 1 to 32, and is 32 if it's left out" {
   expect Snapshot { parent: none, mask: 0, vector_base: 0 }.line_count == 32
 }
 
-// A PC's two 8259s.
-fn pc_pair(mask: u32 = 0, second_base: u32 = 0x28, fed_line: Line = 2) -> Tree {
-  tree_of([(0, root(mask, 0x20, lines: 8)), (1, child(0, fed_line, mask, second_base, lines: 8))])
-}
-
 test "a PC's pair has 15 sources and no clash, whatever its spare mask bits hold" {
-  tree = pc_pair(mask: u32(each(0, 0xffff_ff00)))
+  mask = u32(each(0, 0xffff_ff00))
+  tree = tree_of(chain([mask, mask]))
   first = [0, 1, 3, 4, 5, 6, 7].map(line => input(0, line))
   expect tree.sources() == first + List.filled_by(8, line => input(1, line))
   expect tree.routes().all(route => route.outcome is :delivered(_)) and tree.clashes.is_empty()
-  expect tree.routes() == pc_pair().routes()
+  expect tree.routes() == tree_of(chain([0, 0])).routes()
   expect tree.route(input(1, 4))
     == Route { source: input(1, 4), path: [input(1, 4), input(0, 2)], outcome: :delivered(0x2c) }
   expect tree.route(input(0, 8)) is none and tree.route(input(1, 31)) is none
 }
 
 test "narrow controllers clash on just the lines that they have" {
-  expect pc_pair(second_base: 0x27).clashes == Map.of_pairs([(0x27, [input(0, 7), input(1, 0)])])
+  expect tree_of(chain([0, 0], base_step: 7)).clashes
+    == Map.of_pairs([(0x27, [input(0, 7), input(1, 0)])])
 }
 
 test "a pair whose line counts are left out has 32 lines each" {
-  tree = tree_of([
-    (0, Snapshot { parent: none, mask: 0, vector_base: 0x20 }),
-    (1, Snapshot { parent: input(0, 2), mask: 0, vector_base: 0x28 }),
-  ])
+  tree = tree_of(numbered([
+    Snapshot { parent: none, mask: 0, vector_base: 0x20 },
+    Snapshot { parent: input(0, 2), mask: 0, vector_base: 0x28 },
+  ]))
 
   expect tree.sources().size == 63 and tree.clashes.size == 24
 }
 
 test "a child may feed its parent's last line, but none past it" {
-  expect pc_pair(fed_line: 8) fails :no_such_line(1, Input { controller: 0, line: 8 })
-  tree = pc_pair(fed_line: 7)
+  expect tree_of(chain([0, 0], fed_line: 8)) fails :no_such_line(1, Input {
+    controller: 0,
+    line: 8,
+  })
+
+  tree = tree_of(chain([0, 0], fed_line: 7))
   expect tree.route(input(0, 2))?.outcome == :delivered(0x22)
   expect tree.route(input(0, 7)) is none
 }
 
 test "a line that the parent lacks is the last fault to be reported, even if it's masked" {
-  board = [(0, root(0xffff_ffff, lines: 8)), (1, child(0, 12)), (2, root()), (3, child(99, 0))]
+  board = numbered([root(0xffff_ffff, lines: 8), child(0, 12), root(), child(99, 0)])
   expect tree_of(board) fails :unknown_parent(3, 99)
-  expect tree_of(board[..3]) fails :two_roots(0, 2)
-  expect tree_of(board[..2]) fails :no_such_line(1, Input { controller: 0, line: 12 })
+  expect tree_of(board, ids: [0, 1, 2]) fails :two_roots(0, 2)
+  expect tree_of(board, ids: [0, 1]) fails :no_such_line(1, Input { controller: 0, line: 12 })
 }
 
 test "a controller with one line has one source" {
-  expect tree_of([(5, root(mask: 0b10, base: 9, lines: 1))]).routes()
+  expect tree_of(Map.of_pairs([(5, root(mask: 0b10, base: 9, lines: 1))])).routes()
     == [Route { source: input(5, 0), path: [input(5, 0)], outcome: :delivered(9) }]
 }

@@ -74,7 +74,7 @@ fn expect_agreement(board: Board) {
     }
   }
 
-  for tree in [tree_of(board), tree_over_bus(board)] {
+  for tree in [tree_of(Map.of_pairs(board)), tree_over_bus(board)] {
     expect tree.routes() == routes
     expect tree.clashes == clashes
     for (id, _) in board {
@@ -129,7 +129,7 @@ test "every way to wire four controllers is accepted or rejected as the model sa
     has_loop = board.any(entry => lap_from(board, entry.0) is not none)
     is_tree = not has_loop and not parents.has(4) and parents.count(parent => parent == 5) == 1
     miswired = [0, 1, 2, 3].first_where(id => are_narrow and parents[id] < id)
-    _ = tree_of(board) catch problem {
+    _ = tree_of(Map.of_pairs(board)) catch problem {
       expect not is_tree or miswired is not none
       expect tree_over_bus(board) fails same and same == problem
       match problem {
@@ -299,7 +299,7 @@ fn writes_for(board: Board, turn_on: [Input], turn_off: [Input]) -> List<Write> 
 }
 
 fn expect_safe_plan(board: Board, turn_on: [Input], turn_off: [Input]) {
-  plan = tree_of(board).plan(turn_on, turn_off)
+  plan = tree_of(Map.of_pairs(board)).plan(turn_on, turn_off)
   expect is_safe_to_stop(board, plan.writes, turn_on, turn_off)
 
   // No second write is needless.
@@ -327,7 +327,7 @@ fn expect_safe_plan(board: Board, turn_on: [Input], turn_off: [Input]) {
   before = Set.of(live_sources(board))
   wanted = before.union(Set.of(turn_on)).difference(Set.of(turn_off))
   expect Set.of(live_sources(now)) == wanted
-  fresh = tree_of(now)
+  fresh = tree_of(Map.of_pairs(now))
   expect plan.tree.routes() == fresh.routes()
   expect plan.tree.clashes.entry_list() == fresh.clashes.entry_list()
   expect plan.new_clashes.entry_list()
@@ -354,7 +354,8 @@ test "any plan agrees with the model, and is safe to stop after any write" (
   turn_on = on_picks.map(pick => sources[Int(pick) % sources.size])
   turn_off = off_picks.map(pick => sources[Int(pick) % sources.size])
   if turn_on.first_where(source => turn_off.has(source)) is some(first) {
-    expect tree_of(board).plan(turn_on, turn_off) fails :in_both_lists(named) and named == first
+    expect tree_of(Map.of_pairs(board)).plan(turn_on, turn_off) fails :in_both_lists(named)
+      and named == first
   }
 
   expect_safe_plan(board, turn_on, turn_off.filter(source => not turn_on.has(source)))

@@ -1,14 +1,5 @@
-import ./cascade { ControllerId, Plan, Snapshot, Tree }
-import ./helpers { child, input, root, tree_of }
-
-// A PC's two 8259s.
-fn pair(first_mask: u32, second_mask: u32) -> List<(ControllerId, Snapshot)> {
-  [(0, root(first_mask, 0x20, lines: 8)), (1, child(0, 2, second_mask, 0x28, lines: 8))]
-}
-
-fn write(controller: ControllerId, before: u32, after: u32) -> Write {
-  Write { controller, before, after }
-}
+import ./cascade { Tree }
+import ./helpers { chain, child, input, mouse, plus, tree_of, write }
 
 fn answer_alike(a: Tree, b: Tree) -> Bool {
   a.routes() == b.routes() and a.clashes.entry_list() == b.clashes.entry_list()
@@ -18,27 +9,26 @@ fn live_count(tree: Tree) -> Int {
   tree.routes().count(route => route.outcome is not :masked(_))
 }
 
-const mouse = input(1, 4)
-
 test "a live source is turned off by its own bit, and the first tree stays as it was" {
-  tree = tree_of(pair(0x00, 0xef))
+  tree = tree_of(chain([0x00, 0xef]))
   plan = tree.plan(turn_off: [mouse])
   expect plan.writes == [write(1, 0xef, 0xff)]
-  expect answer_alike(plan.tree, tree_of(pair(0x00, 0xff)))
+  expect answer_alike(plan.tree, tree_of(chain([0x00, 0xff])))
   expect tree.route(mouse)?.outcome == :delivered(0x2c)
 }
 
 test "each controller gets one write, in the order of the ids" {
-  plan = tree_of(pair(0, 0).reversed()).plan(turn_off: [input(0, 0), mouse, input(0, 7), mouse])
+  plan =
+    tree_of(chain([0, 0]), ids: [1, 0]).plan(turn_off: [input(0, 0), mouse, input(0, 7), mouse])
   expect plan.writes == [write(1, 0x00, 0x10), write(0, 0x00, 0x81)]
 }
 
 test "turning off a source that's masked further up writes nothing" {
-  expect tree_of(pair(0x04, 0x00)).plan(turn_off: [mouse]).writes.is_empty()
+  expect tree_of(chain([0x04, 0x00])).plan(turn_off: [mouse]).writes.is_empty()
 }
 
 test "every mask on a source's path is cleared, and a plan's tree can be planned from" {
-  tree = tree_of(pair(0x04, 0xff))
+  tree = tree_of(chain([0x04, 0xff]))
   plan = tree.plan(turn_on: [mouse])
   expect plan.writes == [write(0, 0x04, 0x00), write(1, 0xff, 0xef)]
   expect plan.tree.route(mouse)?.outcome == :delivered(0x2c) and plan.new_clashes.is_empty()
@@ -48,81 +38,71 @@ test "every mask on a source's path is cleared, and a plan's tree can be planned
 }
 
 test "one write masks the bystanders and unmasks the source, whether or not they're listed" {
-  tree = tree_of(pair(0x04, 0x10))
+  tree = tree_of(chain([0x04, 0x10]))
   plan = tree.plan([mouse], if each(false, true) { [input(1, 0)] } else { [] })
   expect plan.writes == [write(1, 0x10, 0xef), write(0, 0x04, 0x00)]
   expect live_count(tree) == 7 and live_count(plan.tree) == 8
 }
 
 test "the bits of lines that a controller lacks are written back as they were read" {
-  expect tree_of(pair(0xffff_ff04, 0xabcd_0000)).plan([mouse]).writes
+  expect tree_of(chain([0xffff_ff04, 0xabcd_0000])).plan([mouse]).writes
     == [write(1, 0xabcd_0000, 0xabcd_00ef), write(0, 0xffff_ff04, 0xffff_ff00)]
-  expect tree_of(pair(0xffff_ff04, 0xabcd_0010)).plan([mouse]).writes
+  expect tree_of(chain([0xffff_ff04, 0xabcd_0010])).plan([mouse]).writes
     == [write(1, 0xabcd_0010, 0xabcd_00ef), write(0, 0xffff_ff04, 0xffff_ff00)]
 }
 
 test "two sources of one controller change places in one write" {
-  plan = tree_of(pair(0x00, 0xef)).plan([input(1, 5)], [mouse])
+  plan = tree_of(chain([0x00, 0xef])).plan([input(1, 5)], [mouse])
   expect plan.writes == [write(1, 0xef, 0xdf)]
   expect plan.tree.plan([mouse], [input(1, 5)]).writes == [write(1, 0xdf, 0xef)]
 }
 
-// The pair, and controller 2 on line 3 of its first.
-fn three(masks: [u32; 3], ids: [ControllerId]) -> Tree {
-  board = Map.of_pairs(pair(masks[0], masks[1]) + [(2, child(0, 3, masks[2], 0x30, lines: 8))])
-  cascade.build(ids, id => board.get(id))
+// Controllers 1 and 2 feed lines 2 and 3 of controller 0.
+fn fork(masks: [u32; 3]) -> Board {
+  plus(chain(masks[..2]), child(0, 3, masks[2], 0x30, lines: 8))
 }
 
 test "a folded write comes after those that only set bits, and before those that only clear" {
-  plan = three([0x01, 0xef, 0x00], [0, 1, 2]).plan([input(0, 0), input(1, 5)], [mouse, input(2, 7)])
+  plan = tree_of(fork([0x01, 0xef, 0x00])).plan([input(0, 0), input(1, 5)], [mouse, input(2, 7)])
   expect plan.writes == [write(2, 0x00, 0x80), write(1, 0xef, 0xdf), write(0, 0x01, 0x00)]
 }
 
 test "folded writes are in the order of the ids" {
-  expect three([0x0c, 0x10, 0x01], [0, 2, 1]).plan([mouse, input(2, 0)]).writes
+  expect tree_of(fork([0x0c, 0x10, 0x01]), ids: [0, 2, 1]).plan([mouse, input(2, 0)]).writes
     == [write(2, 0x01, 0xfe), write(1, 0x10, 0xef), write(0, 0x0c, 0x00)]
 }
 
 test "a plan with a folded write reports its clash" {
-  plan =
-    tree_of([(0, root(0x04, 0x20, lines: 8)), (1, child(0, 2, 0x10, 0x20, lines: 8))]).plan([mouse])
+  plan = tree_of(chain([0x04, 0x10], base_step: 0)).plan([mouse])
   expect plan.writes == [write(1, 0x10, 0xef), write(0, 0x04, 0x00)]
   expect plan.new_clashes == Map.of_pairs([(0x24, [input(0, 4), mouse])])
 }
 
 test "a controller keeps two writes if a source would come on before it turned its own off" {
-  expect tree_of(pair(0x01, 0xef)).plan([input(0, 0), input(1, 5)], [input(0, 1), mouse]).writes
+  expect tree_of(chain([0x01, 0xef])).plan([input(0, 0), input(1, 5)], [input(0, 1), mouse]).writes
     == [write(1, 0xef, 0xff), write(0, 0x01, 0x02), write(1, 0xff, 0xdf)]
 }
 
 test "a controller keeps two writes if its bystanders would get through before it masked them" {
-  expect tree_of(pair(0x04, 0x10)).plan([mouse], [input(0, 0)]).writes
+  expect tree_of(chain([0x04, 0x10])).plan([mouse], [input(0, 0)]).writes
     == [write(1, 0x10, 0xff), write(0, 0x04, 0x01), write(1, 0xff, 0xef)]
 
   // With the second controller listed first, its folded write is in time.
-  expect tree_of(pair(0x04, 0x10).reversed()).plan([mouse], [input(0, 0)]).writes
+  expect tree_of(chain([0x04, 0x10]), ids: [1, 0]).plan([mouse], [input(0, 0)]).writes
     == [write(1, 0x10, 0xef), write(0, 0x04, 0x01)]
 }
 
 test "a controller that keeps two writes doesn't stop the others from being folded" {
-  plan = three([0x0c, 0x10, 0x01], [2, 0, 1]).plan([mouse, input(2, 0)], [input(0, 0)])
+  plan = tree_of(fork([0x0c, 0x10, 0x01]), ids: [2, 0, 1]).plan([mouse, input(2, 0)], [input(0, 0)])
   expect plan.writes
     == [write(1, 0x10, 0xff), write(2, 0x01, 0xfe), write(0, 0x0c, 0x01), write(1, 0xff, 0xef)]
 }
 
-// Each controller after the first feeds line 2 of the one before it.
-fn chain(masks: [u32]) -> List<(ControllerId, Snapshot)> {
-  List.filled_by(masks.size, id => {
-    base = u32(0x20 + 8 * id)
-    (id, if id == 0 { root(masks[id], base, 8) } else { child(id - 1, 2, masks[id], base, 8) })
-  })
-}
-
 test "a controller is folded if one above it keeps its path shut until the last group" {
-  three_deep = chain([0x04, 0x04, 0x10])
-  expect tree_of(three_deep).plan([input(2, 4)], [input(0, 0)]).writes
+  board = chain([0x04, 0x04, 0x10])
+  expect tree_of(board).plan([input(2, 4)], [input(0, 0)]).writes
     == [write(1, 0x04, 0xff), write(0, 0x04, 0x01), write(2, 0x10, 0xef), write(1, 0xff, 0xfb)]
-  expect tree_of(three_deep.reversed()).plan([input(2, 4)], [input(0, 0)]).writes
+  expect tree_of(board, ids: [2, 1, 0]).plan([input(2, 4)], [input(0, 0)]).writes
     == [write(2, 0x10, 0xef), write(1, 0x04, 0xfb), write(0, 0x04, 0x01)]
   expect tree_of(chain([0x04, 0x04, 0x04, 0x10])).plan([input(3, 4)], [input(0, 0)]).writes == [
     write(1, 0x04, 0xff),
@@ -134,7 +114,7 @@ test "a controller is folded if one above it keeps its path shut until the last 
 }
 
 test "a controller is folded if another's two writes keep a source from coming on before it" {
-  tree = three([0x04, 0x10, 0xef], [0, 1, 2])
+  tree = tree_of(fork([0x04, 0x10, 0xef]))
   expect tree.plan([mouse, input(2, 5)], [input(0, 0), input(2, 4)]).writes
     == [write(1, 0x10, 0xff), write(0, 0x04, 0x01), write(2, 0xef, 0xdf), write(1, 0xff, 0xef)]
 }
@@ -144,9 +124,9 @@ test "a controller keeps two writes if the one above it only sets bits, and so h
     == [write(1, 0x00, 0xfb), write(2, 0x10, 0xff), write(0, 0x04, 0x01), write(2, 0xff, 0xef)]
 }
 
-// Controller 2 feeds line 3 of the pair's second.
+// A chain of two, with a third controller on 1:3.
 fn with_branch(mask: u32) -> Tree {
-  tree_of(pair(0x04, 0xe7) + [(2, child(1, 3, mask, 0x30, lines: 8))])
+  tree_of(plus(chain([0x04, 0xe7]), child(1, 3, mask, 0x30, lines: 8)))
 }
 
 test "one bit holds back a whole branch of bystanders" {
@@ -160,17 +140,12 @@ test "a branch that has no bystander is left open" {
 }
 
 test "a controller that shares the cleared line has its own bystanders masked" {
-  tree = tree_of(pair(0x04, 0xef) + [(2, child(0, 2, 0x01, 0x30, lines: 2))])
+  tree = tree_of(plus(chain([0x04, 0xef]), child(0, 2, 0x01, 0x30, lines: 2)))
   expect tree.plan([mouse]).writes == [write(2, 0x01, 0x03), write(0, 0x04, 0x00)]
 }
 
-// The pair with one base for both, and its second controller listed first.
-fn overlapping() -> List<(ControllerId, Snapshot)> {
-  [(1, child(0, 2, 0xff, 0x20, lines: 8)), (0, root(0x00, 0x20, lines: 8))]
-}
-
 test "a clash doesn't stop a plan, and is new only to the plan that makes it" {
-  plan = tree_of(overlapping()).plan([mouse])
+  plan = tree_of(chain([0x00, 0xff], base_step: 0), ids: [1, 0]).plan([mouse])
   expect plan.writes == [write(1, 0xff, 0xef)]
   expect plan.new_clashes == Map.of_pairs([(0x24, [mouse, input(0, 4)])])
 
@@ -179,14 +154,14 @@ test "a clash doesn't stop a plan, and is new only to the plan that makes it" {
 }
 
 test "a vector is given up before another source takes it" {
-  plan = tree_of(overlapping()).plan([mouse], [input(0, 4)])
+  plan = tree_of(chain([0x00, 0xff], base_step: 0), ids: [1, 0]).plan([mouse], [input(0, 4)])
   expect plan.writes == [write(0, 0x00, 0x10), write(1, 0xff, 0xef)]
   expect plan.new_clashes.is_empty()
 }
 
 test "a clash that gains a source is new, and one that only loses a source isn't" {
-  tree = tree_of(overlapping() + [(2, child(0, 2, 0xef, 0x20, lines: 8))])
-  gained = tree.plan([mouse])
+  board = plus(chain([0x00, 0xff], base_step: 0), child(0, 2, 0xef, 0x20, lines: 8))
+  gained = tree_of(board, ids: [1, 0, 2]).plan([mouse])
   expect gained.new_clashes == Map.of_pairs([(0x24, [mouse, input(0, 4), input(2, 4)])])
 
   lost = gained.tree.plan([mouse], [input(0, 4)])
@@ -194,46 +169,45 @@ test "a clash that gains a source is new, and one that only loses a source isn't
 }
 
 test "with nothing to change, there are no writes" {
-  tree = tree_of(pair(0x04, 0x00))
+  tree = tree_of(chain([0x04, 0x00]))
   for plan in [tree.plan([input(0, 0), input(0, 0)], [mouse]), tree.plan([], [])] {
     expect plan.writes.is_empty() and plan.new_clashes.is_empty() and answer_alike(plan.tree, tree)
   }
 
-  expect tree_of([]).plan().writes.is_empty()
+  expect tree_of(Map()).plan().writes.is_empty()
 }
 
 test "turning off a line that an unlisted controller feeds masks that line" {
-  board = Map.of_pairs(pair(0, 0))
-  expect cascade.build([0], id => board.get(id)).plan(turn_off: [input(0, 2)]).writes
+  expect tree_of(chain([0, 0]), ids: [0]).plan(turn_off: [input(0, 2)]).writes
     == [write(0, 0x00, 0x04)]
 }
 
 test "the opposite plan brings back the live sources, but not the mask words" {
-  tree = tree_of(pair(0x04, 0x10))
+  tree = tree_of(chain([0x04, 0x10]))
   on = tree.plan(turn_on: [mouse])
   off = on.tree.plan(turn_off: [mouse])
   expect on.writes == [write(1, 0x10, 0xef), write(0, 0x04, 0x00)]
   expect off.writes == [write(1, 0xef, 0xff)]
-  expect answer_alike(off.tree, tree_of(pair(0x00, 0xff)))
+  expect answer_alike(off.tree, tree_of(chain([0x00, 0xff])))
   expect live_count(off.tree) == live_count(tree)
 }
 
 test "the opposite plan may write a controller that the first plan didn't" {
-  on = tree_of(pair(0x04, 0xef)).plan(turn_on: [mouse])
+  on = tree_of(chain([0x04, 0xef])).plan(turn_on: [mouse])
   expect on.writes == [write(0, 0x04, 0x00)]
   expect on.tree.plan(turn_off: [mouse]).writes == [write(1, 0xef, 0xff)]
 }
 
 test "a line that's fed, absent or on an unlisted controller is refused" {
   line = each(input(0, 2), input(0, 8), input(9, 0))
-  tree = tree_of(pair(0, 0))
+  tree = tree_of(chain([0, 0]))
   expect tree.plan(turn_on: [mouse, line, input(1, 8)]) fails :not_a_source(named) and named == line
   expect tree.plan(turn_off: [mouse, line, input(1, 8)]) fails :not_a_source(named)
     and named == line
 }
 
 test "a line that isn't a source is named first, and then a source that's in both lists" {
-  tree = tree_of(pair(0, 0))
+  tree = tree_of(chain([0, 0]))
   expect tree.plan([mouse, input(0, 2)], [mouse, input(0, 8)]) fails :not_a_source(Input {
     controller: 0,
     line: 2,

@@ -1,15 +1,10 @@
 // Runs the package on boards far larger than real ones. Work that was quadratic in the depth, or a
 // recursion along a chain, wouldn't get through these.
 import cascade { ControllerId, Input, Problem, Snapshot }
-
-const size = 100_000
+import ./large_checks { check, size }
 
 fn feeding(parent: ControllerId, vector_base: u32) -> Snapshot {
   Snapshot { parent: Input { controller: parent, line: 0 }, mask: 0, vector_base }
-}
-
-fn check(holds: Bool, what: Str) {
-  if not holds { panic("expected {what}") }
 }
 
 fn rejection(ids: [ControllerId], fetch: readonly fn(ControllerId) -> Snapshot?) -> Problem {

@@ -1,12 +1,7 @@
 // Plans for boards far larger than real ones. Walking each source's whole path, or searching one
 // list for each item of the other, wouldn't get through these.
 import cascade { ControllerId, Input, Snapshot, Tree, Write }
-
-const size = 100_000
-
-fn check(holds: Bool, what: Str) {
-  if not holds { panic("expected {what}") }
-}
+import ./large_checks { check, size }
 
 // Each controller feeds line 0 of the next, so controller 0 is the deepest. No vector is shared.
 fn chain(mask_of: readonly fn(ControllerId) -> u32, is_top_first: Bool = false) -> Tree {
