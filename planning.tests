@@ -1,5 +1,5 @@
 import ./cascade { Tree }
-import ./helpers { chain, child, input, mouse, plus, tree_of, write }
+import ./helpers { chain, child, input, mouse, numbered, plus, root, tree_of, write }
 
 fn answer_alike(a: Tree, b: Tree) -> Bool {
   a.routes() == b.routes() and a.clashes.entry_list() == b.clashes.entry_list()
@@ -227,4 +227,61 @@ test "a line that isn't a source is named first, and then a source that's in bot
 test "a refusal names the line" {
   expect "{Refusal.not_a_source(input(0, 2))}" == "line 0:2 isn't a source"
   expect "{Refusal.in_both_lists(mouse)}" == "source 1:4 is to be turned both on and off"
+}
+
+test "a plan that was stopped partway is finished by planning again with the same lists" {
+  var board = chain([0x04, 0x04, 0x10])
+  for made in tree_of(board).plan([input(2, 4)], [input(0, 0)]).writes[..2] {
+    board[made.controller].mask = made.after
+  }
+
+  expect board == chain([0x01, 0xff, 0x10])
+  expect tree_of(board).plan([input(2, 4)], [input(0, 0)]).writes
+    == [write(2, 0x10, 0xef), write(1, 0xff, 0xfb)]
+}
+
+test "a repeated id is written once, at its first place in the list" {
+  expect tree_of(chain([0x00, 0x00]), ids: [1, 0, 1]).plan(turn_off: [input(0, 0), mouse]).writes
+    == [write(1, 0x00, 0x10), write(0, 0x00, 0x01)]
+}
+
+test "the first and last of 32 lines change places in one write" {
+  plan = tree_of(numbered([root(0x8000_0000, 0x20)])).plan([input(0, 31)], [input(0, 0)])
+  expect plan.writes.map(made => "{made}") == ["0: 0x80000000 to 0x01"]
+}
+
+test "turning off one of two sources that clash delivers the other" {
+  tree = tree_of(chain([0x00, 0xef], base_step: 0))
+  expect tree.clashes == Map.of_pairs([(0x24, [input(0, 4), mouse])])
+
+  plan = tree.plan(turn_off: [input(0, 4)])
+  expect plan.writes == [write(0, 0x00, 0x10)]
+  expect plan.tree.clashes.is_empty() and plan.tree.route(mouse)?.outcome == :delivered(0x24)
+}
+
+test "two sources that are turned on together clash in the order of the ids" {
+  tree = tree_of(chain([0xfb, 0xff], base_step: 0))
+  expect live_count(tree) == 0
+
+  plan = tree.plan(turn_on: [mouse, input(0, 4)])
+  expect plan.writes == [write(0, 0xfb, 0xeb), write(1, 0xff, 0xef)]
+  expect plan.new_clashes == Map.of_pairs([(0x24, [input(0, 4), mouse])])
+}
+
+test "a plan works with negative ids, a controller of one line and the largest base" {
+  tree = tree_of(Map.of_pairs([
+    (-1, root(mask: 0x01, base: 0, lines: 1)),
+    (-2, child(-1, 0, mask: 0x00, base: 0xffff_ffff, lines: 2)),
+  ]))
+
+  expect tree.sources() == [input(-2, 0), input(-2, 1)]
+
+  plan = tree.plan(turn_on: [input(-2, 1)])
+  expect plan.writes == [write(-2, 0x00, 0x01), write(-1, 0x01, 0x00)]
+  expect "{try plan.tree.route(input(-2, 1))}" == "-2:1 -> -1:0, vector 0x100000000"
+}
+
+test "with no ids, no line is a source" {
+  expect tree_of(Map()).plan(turn_on: [input(0, 0)]) fails refusal
+    and "{refusal}" == "line 0:0 isn't a source"
 }
