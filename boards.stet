@@ -1,10 +1,9 @@
-// Terms for the claims that compare the package's answers with the caller's own controllers.
+// A board of controllers, and the terms that claims use to describe one. The terms suit any board,
+// whether or not it's wired as a tree.
 
-import ./ordering { is_loop, parent_of }
-import ./registers { ControllerId, Snapshot }
-import ./wiring { Problem, has_all_parents, has_fault, has_line, has_one_root_at_most, is_root }
+import ./registers { ControllerId, Input, Snapshot }
 
-// What a caller's controllers hold, including any that weren't listed.
+// Each controller's snapshot. A caller's own board may hold controllers that weren't listed.
 pub type Board = Map<ControllerId, Snapshot>
 
 // The snapshots are those that the listed controllers have, unchanged, and no others.
@@ -14,98 +13,52 @@ pub spec fn is_listed_part(snapshots: Board, ids: [ControllerId], board: Board) 
   }
 }
 
-pub spec fn has_snapshots(ids: [ControllerId], board: Board) -> Bool {
-  every id in ids { board.has(id) }
+pub spec fn has_line(board: Board, input: Input) -> Bool {
+  board.get(input.controller) is some(snapshot) and input.line < snapshot.line_count
 }
 
-pub spec fn is_first_missing(ids: [ControllerId], board: Board, id: ControllerId) -> Bool {
-  ids.find_where(listed => not board.has(listed)) is some(at) and ids[at] == id
+// Whether a line's own bit is set in its controller's mask word.
+pub spec fn is_masked(board: Board, input: Input) -> Bool {
+  board.get(input.controller) is some(snapshot) and (snapshot.mask >> input.line) % 2 == 1
 }
 
-pub spec fn is_listed_loop(ids: [ControllerId], board: Board, chain: [ControllerId]) -> Bool {
-  is_loop(board, chain) and every id in chain { ids.has(id) }
+pub spec fn is_fed(board: Board, input: Input) -> Bool {
+  any _, snapshot in board { snapshot.parent == input }
 }
 
-pub spec fn has_no_loop(ids: [ControllerId], board: Board) -> Bool {
-  every chain: List<ControllerId> { not is_listed_loop(ids, board, chain) }
+pub spec fn is_root(board: Board, id: ControllerId) -> Bool {
+  board.get(id) is some(snapshot) and snapshot.parent is none
 }
 
-pub spec fn lists_parents(ids: [ControllerId], board: Board) -> Bool {
-  every id in ids {
-    if parent_of(board, id) is some(parent) { ids.has(parent) }
+pub spec fn parent_of(board: Board, id: ControllerId) -> ControllerId? {
+  if board.get(id) is some(snapshot) { snapshot.parent?.controller } else { none }
+}
+
+// Each controller feeds the next.
+pub spec fn is_chain(board: Board, ids: [ControllerId]) -> Bool {
+  every i in 1..ids.size { parent_of(board, ids[i - 1]) == ids[i] }
+}
+
+pub spec fn is_loop(board: Board, ids: [ControllerId]) -> Bool {
+  ids.size > 0 and is_chain(board, ids) and parent_of(board, ids[ids.size - 1]) == ids[0]
+}
+
+// Each hop is a line that its controller has. That controller feeds the next hop, and the last is
+// the one that the processor sees.
+pub spec fn is_path(board: Board, hops: [Input]) -> Bool {
+  every i, hop in hops {
+    board.get(hop.controller) is some(snapshot)
+      and hop.line < snapshot.line_count
+      and snapshot.parent == hops.get(i + 1)
   }
 }
 
-pub spec fn has_no_second_root(ids: [ControllerId], board: Board) -> Bool {
-  every a in ids {
-    every b in ids {
-      if is_root(board, a) and is_root(board, b) { a == b }
+pub spec fn differ_only_in_masks(a: Board, b: Board) -> Bool {
+  every id: ControllerId {
+    if a.get(id) is some(snapshot) {
+      b.get(id) is some(other) and other == Snapshot { ..snapshot, mask: other.mask }
+    } else {
+      not b.has(id)
     }
-  }
-}
-
-pub spec fn feeds_real_lines(ids: [ControllerId], board: Board) -> Bool {
-  every id in ids {
-    if board.get(id)?.parent is some(link) { has_line(board, link) }
-  }
-}
-
-// The listed controllers form one tree, or there are none.
-pub spec fn is_sound(ids: [ControllerId], board: Board) -> Bool {
-  has_snapshots(ids, board)
-    and has_no_loop(ids, board)
-    and lists_parents(ids, board)
-    and has_no_second_root(ids, board)
-    and feeds_real_lines(ids, board)
-}
-
-// The listed controllers really have the problem, and no fault of a kind that's reported before it.
-pub spec fn is_first_fault(ids: [ControllerId], board: Board, problem: Problem) -> Bool {
-  match problem {
-    :parent_loop(chain) => is_listed_loop(ids, board, chain) and chain.all_distinct(id => id)
-    :no_snapshot(id) => has_no_loop(ids, board) and is_first_missing(ids, board, id)
-    :unknown_parent(id, parent) => has_snapshots(ids, board)
-      and has_no_loop(ids, board)
-      and ids.has(id)
-      and parent_of(board, id) == parent
-      and not ids.has(parent)
-    :two_roots(a, b) => has_snapshots(ids, board)
-      and has_no_loop(ids, board)
-      and lists_parents(ids, board)
-      and a != b
-      and ids.has(a)
-      and ids.has(b)
-      and is_root(board, a)
-      and is_root(board, b)
-    :no_such_line(id, link) => has_snapshots(ids, board)
-      and has_no_loop(ids, board)
-      and lists_parents(ids, board)
-      and has_no_second_root(ids, board)
-      and ids.has(id)
-      and board.get(id)?.parent == link
-      and not has_line(board, link)
-  }
-}
-
-// A fault in the fetched snapshots is one of the caller's own board.
-pub proof fn fault_carries_over(
-  snapshots: Board,
-  ids: [ControllerId],
-  board: Board,
-  problem: Problem,
-) {
-  require is_listed_part(snapshots, ids, board), has_fault(ids, snapshots, problem)
-  require problem is :parent_loop(_)
-    or every chain: List<ControllerId> { not is_loop(snapshots, chain) }
-  require problem is :parent_loop(_) | :no_snapshot(_) or every id in ids { snapshots.has(id) }
-  require if problem is :two_roots(_, _) { has_all_parents(snapshots) }
-  require if problem is :no_such_line(_, _) {
-    has_all_parents(snapshots) and has_one_root_at_most(snapshots)
-  }
-
-  claim is_first_fault(ids, board, problem)
-
-  prove every chain: List<ControllerId> {
-    is_loop(snapshots, chain) == is_listed_loop(ids, board, chain)
   }
 }

@@ -7,11 +7,12 @@ must be proved
 must not panic
 must terminate
 
-import ./boards { Board }
+import ./boards { Board, is_masked, is_path }
+import ./faults
 import ./planning
 import ./registers
 import ./replay
-import ./wiring { Wiring, is_masked, is_path }
+import ./wiring { Wiring }
 
 pub type ControllerId = registers.ControllerId
 pub type Line = registers.Line
@@ -19,7 +20,7 @@ pub type LineCount = registers.LineCount
 pub type Vector = registers.Vector
 pub type Input = registers.Input
 pub type Snapshot = registers.Snapshot
-pub type Problem = wiring.Problem
+pub type Problem = faults.Problem
 pub type Write = registers.Write
 pub type Refusal = planning.Refusal
 
@@ -82,14 +83,14 @@ pub fn build<E>(ids: [ControllerId], fetch: readonly fn(ControllerId) -> Snapsho
   claim if succeeds {
     every board: Board {
       if answers_match(board) {
-        result.is_built_from(ids, board) and boards.is_sound(ids, board)
+        result.is_built_from(ids, board) and faults.is_sound(ids, board)
       }
     }
   }
 
   claim if fails Problem(problem) {
     every board: Board {
-      if answers_match(board) { boards.is_first_fault(ids, board, problem) }
+      if answers_match(board) { faults.is_first_fault(ids, board, problem) }
     }
   }
 
@@ -100,16 +101,16 @@ pub fn build<E>(ids: [ControllerId], fetch: readonly fn(ControllerId) -> Snapsho
 
   checked = Wiring(ids, snapshots) catch problem {
     prove every board: Board {
-      if answers_match(board) { boards.is_first_fault(ids, board, problem) }
+      if answers_match(board) { faults.is_first_fault(ids, board, problem) }
     } by {
-      boards.fault_carries_over(snapshots, ids, board, problem)
+      faults.fault_carries_over(snapshots, ids, board, problem)
     }
 
     fail problem
   }
 
   prove every board: Board {
-    if answers_match(board) { boards.is_sound(ids, board) }
+    if answers_match(board) { faults.is_sound(ids, board) }
   }
 
   Tree { clashes: find_clashes(checked), wiring: checked }
@@ -117,10 +118,8 @@ pub fn build<E>(ids: [ControllerId], fetch: readonly fn(ControllerId) -> Snapsho
 
 // Returns the snapshots that there are. It reads on past a missing one, since the rest may hold a
 // loop.
-fn fetch_all<E>(
-  ids: [ControllerId],
-  fetch: readonly fn(ControllerId) -> Snapshot? fails E,
-) -> Map<ControllerId, Snapshot> fails E {
+fn fetch_all<E>(ids: [ControllerId], fetch: readonly fn(ControllerId) -> Snapshot? fails E) -> Board
+    fails E {
   claim if succeeds {
     every id, snapshot in result { ids.has(id) and ask(id) returned some(snapshot) }
   }
@@ -129,7 +128,7 @@ fn fetch_all<E>(
     every id in ids { result.has(id) or ask(id) returned none }
   }
 
-  var snapshots = Map<ControllerId, Snapshot>(), missing = Set<ControllerId>()
+  var snapshots = Board(), missing = Set<ControllerId>()
   for id in ids {
     if snapshots.has(id) or missing.has(id) { continue }
     if ask(id, fetch) is some(snapshot) { snapshots[id] = snapshot } else { missing.add(id) }
@@ -264,7 +263,7 @@ fn find_new_clashes(
 
 // The tree has the snapshot of each listed controller, unchanged, and no others.
 pub spec fn Tree.is_built_from(self, ids: [ControllerId], board: Board) -> Bool {
-  boards.has_snapshots(ids, board) and boards.is_listed_part(@wiring.snapshots, ids, board)
+  faults.has_snapshots(ids, board) and boards.is_listed_part(@wiring.snapshots, ids, board)
 }
 
 // What the package promises of a route.

@@ -7,9 +7,10 @@
 
 part proofs/folding
 
+import ./boards { is_masked }
 import ./ordering { rank }
 import ./registers { ControllerId, Input }
-import ./wiring { Wiring, is_masked }
+import ./wiring { Wiring }
 
 // twice is the controllers that have bits both to set and to clear, in the order of their turns.
 // Returns those that aren't late. live is the sources that nothing masks.

@@ -1,14 +1,15 @@
 // Puts controllers in an order that has every parent before its children, or else finds the loop
 // that makes that impossible.
 
-import ./registers { ControllerId, Snapshot }
+import ./boards { Board, is_chain, is_loop, parent_of }
+import ./registers { ControllerId }
 
 // Each controller is named once. It feeds the next, and the last feeds the first.
 pub data Loop { controllers: List<ControllerId> }
 
 // A parent that has no snapshot just ends its chain, so that it can't hide a loop elsewhere. Each
 // controller is visited once, however deep the chains are.
-pub fn parents_first(snapshots: Map<ControllerId, Snapshot>) -> List<ControllerId> fails Loop {
+pub fn parents_first(snapshots: Board) -> List<ControllerId> fails Loop {
   claim if fails found { is_one_lap(snapshots, found.controllers) }
   claim if succeeds { is_parents_first(snapshots, result) }
   claim if succeeds {
@@ -50,28 +51,12 @@ pub fn parents_first(snapshots: Map<ControllerId, Snapshot>) -> List<ControllerI
   order
 }
 
-pub spec fn parent_of(snapshots: Map<ControllerId, Snapshot>, id: ControllerId) -> ControllerId? {
-  if snapshots.get(id) is some(snapshot) { snapshot.parent?.controller } else { none }
-}
-
-// Each controller feeds the next.
-pub spec fn is_chain(snapshots: Map<ControllerId, Snapshot>, ids: [ControllerId]) -> Bool {
-  every i in 1..ids.size { parent_of(snapshots, ids[i - 1]) == ids[i] }
-}
-
-pub spec fn is_loop(snapshots: Map<ControllerId, Snapshot>, ids: [ControllerId]) -> Bool {
-  ids.size > 0 and is_chain(snapshots, ids) and parent_of(snapshots, ids[ids.size - 1]) == ids[0]
-}
-
 // A loop that's gone round just once.
-pub spec fn is_one_lap(snapshots: Map<ControllerId, Snapshot>, ids: [ControllerId]) -> Bool {
+pub spec fn is_one_lap(snapshots: Board, ids: [ControllerId]) -> Bool {
   is_loop(snapshots, ids) and ids.all_distinct(id => id)
 }
 
-pub spec fn is_parents_first(
-  snapshots: Map<ControllerId, Snapshot>,
-  order: [ControllerId],
-) -> Bool {
+pub spec fn is_parents_first(snapshots: Board, order: [ControllerId]) -> Bool {
   every i, id in order {
     if parent_of(snapshots, id) is some(parent) and snapshots.has(parent) { order[..i].has(parent) }
   }
@@ -80,11 +65,7 @@ pub spec fn is_parents_first(
 // A controller's place in an order. It falls at each step toward the processor.
 pub spec fn rank(order: [ControllerId], id: ControllerId) -> Int { order.find(id) else order.size }
 
-pub proof fn parent_ranks_lower(
-  snapshots: Map<ControllerId, Snapshot>,
-  order: [ControllerId],
-  child: ControllerId,
-) {
+pub proof fn parent_ranks_lower(snapshots: Board, order: [ControllerId], child: ControllerId) {
   require is_parents_first(snapshots, order), order.has(child)
   claim if parent_of(snapshots, child) is some(parent) and snapshots.has(parent) {
     0 <= rank(order, parent) < rank(order, child)
@@ -92,11 +73,7 @@ pub proof fn parent_ranks_lower(
 }
 
 // Ranks fall all the way along a chain, so it can't come back to where it started.
-pub proof fn order_rules_out_loop(
-  snapshots: Map<ControllerId, Snapshot>,
-  order: [ControllerId],
-  ids: [ControllerId],
-) {
+pub proof fn order_rules_out_loop(snapshots: Board, order: [ControllerId], ids: [ControllerId]) {
   require is_parents_first(snapshots, order), every id, _ in snapshots { order.has(id) }
   claim not is_loop(snapshots, ids)
 
@@ -106,12 +83,7 @@ pub proof fn order_rules_out_loop(
   }
 }
 
-proof fn ranks_fall(
-  snapshots: Map<ControllerId, Snapshot>,
-  order: [ControllerId],
-  ids: [ControllerId],
-  at: Int,
-) {
+proof fn ranks_fall(snapshots: Board, order: [ControllerId], ids: [ControllerId], at: Int) {
   require is_parents_first(snapshots, order), every id, _ in snapshots { order.has(id) }
   require is_chain(snapshots, ids), 0 <= at < ids.size, snapshots.has(ids[at])
   claim rank(order, ids[at]) <= rank(order, ids[0])

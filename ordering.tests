@@ -1,7 +1,7 @@
-import ./registers { Input }
+import ./registers { Input, Snapshot }
 
 // Each pair is a controller and its parent.
-fn wired(links: [(ControllerId, ControllerId?)]) -> Map<ControllerId, Snapshot> {
+fn wired(links: [(ControllerId, ControllerId?)]) -> Board {
   Map.of(links, ((id, parent)) => {
     link = parent.map(controller => Input { controller, line: 0 })
     (id, Snapshot { parent: link, mask: 0, vector_base: 0 })

@@ -2,12 +2,12 @@
 
 part proofs/planning
 
-import ./boards { Board }
+import ./boards { Board, differ_only_in_masks, has_line, is_masked }
 import ./folding
 import ./ordering { rank }
 import ./registers { ControllerId, Input, Write }
 import ./replay
-import ./wiring { Wiring, differ_only_in_masks, has_line, is_masked }
+import ./wiring { Wiring }
 
 // Why there's no plan. Of several faults, the first kind here is reported.
 pub type Refusal =

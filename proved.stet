@@ -2,9 +2,8 @@
 // a user would, and its claims read the caller's own snapshots. Users can't import this file.
 import ./boards { Board }
 import ./cascade { ControllerId, Input, Plan, Problem, Refusal, Route, Snapshot, Tree, Vector }
-import ./ordering
+import ./faults
 import ./replay
-import ./wiring
 
 // build's claims go by its lookup's answers, and this ties those to the Map.
 fn look_up(ids: [ControllerId], board: Board) -> Tree fails Problem {
@@ -16,21 +15,21 @@ fn look_up(ids: [ControllerId], board: Board) -> Tree fails Problem {
 pub fn build_from(ids: [ControllerId], board: Board) -> Tree fails Problem {
   // The tree is of the caller's own snapshots, and a rejection is of a fault that they have.
   claim if succeeds { result.is_built_from(ids, board) }
-  claim if fails problem { boards.is_first_fault(ids, board, problem) }
+  claim if fails problem { faults.is_first_fault(ids, board, problem) }
 
   // Sound wiring is never rejected, and nothing else is accepted.
-  claim succeeds == boards.is_sound(ids, board)
+  claim succeeds == faults.is_sound(ids, board)
 
   // A loop is reported as one, whatever else is wrong.
   claim every chain: List<ControllerId> {
-    if boards.is_listed_loop(ids, board, chain) { fails :parent_loop(_) }
+    if faults.is_listed_loop(ids, board, chain) { fails :parent_loop(_) }
   }
 
   // A controller is never blamed for a snapshot that it has.
   claim if fails :no_snapshot(id) { ids.has(id) and not board.has(id) }
 
   // Nobody is sent to look for a loop that isn't there.
-  claim if fails :parent_loop(chain) { ordering.is_loop(board, chain) }
+  claim if fails :parent_loop(chain) { boards.is_loop(board, chain) }
 
   // Nor are they told to check the same controller twice.
   claim if fails :parent_loop(chain) {
@@ -39,7 +38,7 @@ pub fn build_from(ids: [ControllerId], board: Board) -> Tree fails Problem {
 
   // A loop never gets into a tree.
   claim every chain: List<ControllerId> {
-    if ordering.is_loop(board, chain) and (every id in chain { ids.has(id) }) { fails }
+    if boards.is_loop(board, chain) and (every id in chain { ids.has(id) }) { fails }
   }
 
   look_up(ids, board)
@@ -89,19 +88,19 @@ pub fn build_over_bus(ids: [ControllerId], board: ProofOnly<Board>) -> Tree fail
   // A loop among the registers that were read is reported as one, whatever else is wrong.
   claim if bus_holds(board) and Bus.registers_of never failed _ {
     every chain: List<ControllerId> {
-      if boards.is_listed_loop(ids, board, chain) { fails Problem(:parent_loop(_)) }
+      if faults.is_listed_loop(ids, board, chain) { fails Problem(:parent_loop(_)) }
     }
   }
 
   // The tree is of the registers that were read, and a rejection is of a fault that they have.
   claim if succeeds and bus_holds(board) { result.is_built_from(ids, board) }
   claim if fails Problem(problem) and bus_holds(board) {
-    boards.is_first_fault(ids, board, problem)
+    faults.is_first_fault(ids, board, problem)
   }
 
   // Sound wiring is never rejected, and nothing else is accepted.
   claim if bus_holds(board) and Bus.registers_of never failed _ {
-    succeeds == boards.is_sound(ids, board)
+    succeeds == faults.is_sound(ids, board)
   }
 
   // A failed read is never hidden, blamed on the wiring or made up.
@@ -141,7 +140,7 @@ pub proof fn answers_follow_board(tree: Tree, ids: [ControllerId], board: Board,
 
   // Nobody is sent along a wire that isn't there.
   claim if tree.route(source) is some(route) {
-    route.path.first() == source and wiring.is_path(board, route.path)
+    route.path.first() == source and boards.is_path(board, route.path)
   }
 
   // Nor to a line that its controller doesn't have, whether by a path or by a clash.
@@ -171,7 +170,7 @@ pub proof fn answers_follow_board(tree: Tree, ids: [ControllerId], board: Board,
 proof fn route_follows_board(tree: Tree, ids: [ControllerId], board: Board, route: Route) {
   require tree.is_built_from(ids, board), tree.is_right(route)
   claim route.path.first() == route.source
-  claim wiring.is_path(board, route.path)
+  claim boards.is_path(board, route.path)
   claim if vector_of(route) is not none {
     every hop in route.path { is_open(board, hop) }
   }
@@ -181,13 +180,13 @@ proof fn route_follows_board(tree: Tree, ids: [ControllerId], board: Board, rout
   }
 
   prove every hop in route.path { ids.has(hop.controller) }
-  prove every hop in route.path { is_open(board, hop) == not wiring.is_masked(board, hop) } by {
+  prove every hop in route.path { is_open(board, hop) == not boards.is_masked(board, hop) } by {
     open_means_unmasked(board, hop)
   }
 }
 
 proof fn open_means_unmasked(board: Board, hop: Input) {
-  claim if board.has(hop.controller) { is_open(board, hop) == not wiring.is_masked(board, hop) }
+  claim if board.has(hop.controller) { is_open(board, hop) == not boards.is_masked(board, hop) }
 }
 
 spec fn is_real(board: Board, input: Input) -> Bool {

@@ -1,8 +1,8 @@
 // Terms and lemmas for the claims about what a list of writes does to the controllers.
 
-import ./boards { Board }
+import ./boards { Board, differ_only_in_masks }
 import ./registers { ControllerId, Input, Write }
-import ./wiring { Wiring, differ_only_in_masks }
+import ./wiring { Wiring }
 
 // The word that a controller holds once these writes are made.
 pub spec fn mask_after(board: Board, writes: [Write], id: ControllerId) -> u32? {

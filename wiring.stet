@@ -1,36 +1,14 @@
 // A set of snapshots that is known to form one tree, and the paths through it.
 
-import ./ordering { is_loop, is_one_lap, is_parents_first, parent_of, rank }
-import ./registers { ControllerId, Input, Snapshot, Vector }
-
-// Why a set of controllers doesn't form a tree. Of several faults, the first kind here is reported.
-pub type Problem =
-  // Each of these controllers is named once. It feeds the next, and the last feeds the first.
-  | parent_loop(List<ControllerId>)
-  // The first listed controller that has no snapshot.
-  | no_snapshot(ControllerId)
-  // A controller, and its parent, which wasn't listed.
-  | unknown_parent(ControllerId, ControllerId)
-  // Two controllers that have no parent. The processor sees only one.
-  | two_roots(ControllerId, ControllerId)
-  // A controller, and the line that it feeds, which its parent doesn't have.
-  | no_such_line(ControllerId, Input)
-
-Problem is Shown {
-  fn text(self) -> Text {
-    match self {
-      :parent_loop(ids) => "the parent chain loops through controllers {ids}"
-      :no_snapshot(id) => "controller {id} has no snapshot"
-      :unknown_parent(id, parent) => "controller {id} feeds controller {parent}, which isn't listed"
-      :two_roots(first, second) => "neither controller {first} nor controller {second} has a parent"
-      :no_such_line(id, link) =>
-        "controller {id} feeds line {link.line}, which controller {link.controller} doesn't have"
-    }
-  }
+import ./boards {
+  Board, differ_only_in_masks, has_line, is_fed, is_loop, is_masked, is_path, is_root, parent_of,
 }
+import ./faults { Problem, has_all_fed_lines, has_all_parents, has_fault, has_one_root_at_most }
+import ./ordering { is_parents_first, rank }
+import ./registers { ControllerId, Input, Vector }
 
 pub type Wiring {
-  pub readonly snapshots: Map<ControllerId, Snapshot>,
+  pub readonly snapshots: Board,
   pub readonly order: List<ControllerId>,
   // The lines that a child's output feeds.
   cascade_lines: Set<Input>,
@@ -43,8 +21,7 @@ pub type Wiring {
   claim has_all_fed_lines(@snapshots)
 
 // snapshots has an entry for each listed controller that has a snapshot.
-pub fn Wiring.new(listed: [ControllerId], snapshots: Map<ControllerId, Snapshot>) -> Wiring
-    fails Problem {
+pub fn Wiring.new(listed: [ControllerId], snapshots: Board) -> Wiring fails Problem {
   claim if succeeds { identical(result.snapshots, snapshots) }
   claim if fails problem { has_fault(listed, snapshots, problem) }
   claim (every id in listed { snapshots.has(id) }) or fails :parent_loop(_) | :no_snapshot(_)
@@ -269,20 +246,7 @@ pub spec fn Wiring.has_same_wires(self, other: Wiring) -> Bool {
     and every input: Input { other.path_from(input) == @path_from(input) }
 }
 
-pub spec fn differ_only_in_masks(
-  a: Map<ControllerId, Snapshot>,
-  b: Map<ControllerId, Snapshot>,
-) -> Bool {
-  every id: ControllerId {
-    if a.get(id) is some(snapshot) {
-      b.get(id) is some(other) and other == Snapshot { ..snapshot, mask: other.mask }
-    } else {
-      not b.has(id)
-    }
-  }
-}
-
-proof fn masks_leave_wires(a: Map<ControllerId, Snapshot>, b: Map<ControllerId, Snapshot>) {
+proof fn masks_leave_wires(a: Board, b: Board) {
   require differ_only_in_masks(a, b)
   claim every id: ControllerId { b.has(id) == a.has(id) }
   claim every id: ControllerId { parent_of(b, id) == parent_of(a, id) }
@@ -302,67 +266,4 @@ proof fn masks_leave_path(a: Wiring, b: Wiring, input: Input) {
     ordering.parent_ranks_lower(a.snapshots, a.order, input.controller)
     masks_leave_path(a, b, link)
   }
-}
-
-// Each hop is a line that its controller has. That controller feeds the next hop, and the last is
-// the one that the processor sees.
-pub spec fn is_path(snapshots: Map<ControllerId, Snapshot>, hops: [Input]) -> Bool {
-  every i, hop in hops {
-    snapshots.get(hop.controller) is some(snapshot)
-      and hop.line < snapshot.line_count
-      and snapshot.parent == hops.get(i + 1)
-  }
-}
-
-pub spec fn has_line(snapshots: Map<ControllerId, Snapshot>, input: Input) -> Bool {
-  snapshots.get(input.controller) is some(snapshot) and input.line < snapshot.line_count
-}
-
-// Whether a line's own bit is set in its controller's mask word.
-pub spec fn is_masked(snapshots: Map<ControllerId, Snapshot>, input: Input) -> Bool {
-  snapshots.get(input.controller) is some(snapshot) and (snapshot.mask >> input.line) % 2 == 1
-}
-
-pub spec fn is_fed(snapshots: Map<ControllerId, Snapshot>, input: Input) -> Bool {
-  any _, snapshot in snapshots { snapshot.parent == input }
-}
-
-// Whether the snapshots really have the problem.
-pub spec fn has_fault(
-  listed: [ControllerId],
-  snapshots: Map<ControllerId, Snapshot>,
-  problem: Problem,
-) -> Bool {
-  match problem {
-    :parent_loop(ids) => is_one_lap(snapshots, ids)
-    :no_snapshot(id) =>
-      listed.find_where(other => not snapshots.has(other)) is some(at) and listed[at] == id
-    :unknown_parent(id, parent) => parent_of(snapshots, id) == parent and not snapshots.has(parent)
-    :two_roots(a, b) => a != b and is_root(snapshots, a) and is_root(snapshots, b)
-    :no_such_line(id, link) => snapshots.get(id)?.parent == link and not has_line(snapshots, link)
-  }
-}
-
-pub spec fn has_all_parents(snapshots: Map<ControllerId, Snapshot>) -> Bool {
-  every _, snapshot in snapshots {
-    if snapshot.parent is some(link) { snapshots.has(link.controller) }
-  }
-}
-
-pub spec fn has_all_fed_lines(snapshots: Map<ControllerId, Snapshot>) -> Bool {
-  every _, snapshot in snapshots {
-    if snapshot.parent is some(link) { has_line(snapshots, link) }
-  }
-}
-
-pub spec fn has_one_root_at_most(snapshots: Map<ControllerId, Snapshot>) -> Bool {
-  every a, _ in snapshots {
-    every b, _ in snapshots {
-      if is_root(snapshots, a) and is_root(snapshots, b) { a == b }
-    }
-  }
-}
-
-pub spec fn is_root(snapshots: Map<ControllerId, Snapshot>, id: ControllerId) -> Bool {
-  snapshots.get(id) is some(snapshot) and snapshot.parent is none
 }
