@@ -1,5 +1,7 @@
 // The ways that controllers can fail to form one tree.
 
+part proofs/faults
+
 import ./boards { Board, has_line, is_listed_part, is_loop, is_root, parent_of }
 import ./ordering { is_one_lap }
 import ./registers { ControllerId, Input }
@@ -100,29 +102,6 @@ pub spec fn is_first_fault(ids: [ControllerId], board: Board, problem: Problem) 
       and ids.has(id)
       and board.get(id)?.parent == link
       and not has_line(board, link)
-  }
-}
-
-// A fault in the fetched snapshots is one of the caller's own board.
-pub proof fn fault_carries_over(
-  snapshots: Board,
-  ids: [ControllerId],
-  board: Board,
-  problem: Problem,
-) {
-  require is_listed_part(snapshots, ids, board), has_fault(ids, snapshots, problem)
-  require problem is :parent_loop(_)
-    or every chain: List<ControllerId> { not is_loop(snapshots, chain) }
-  require problem is :parent_loop(_) | :no_snapshot(_) or every id in ids { snapshots.has(id) }
-  require if problem is :two_roots(_, _) { has_all_parents(snapshots) }
-  require if problem is :no_such_line(_, _) {
-    has_all_parents(snapshots) and has_one_root_at_most(snapshots)
-  }
-
-  claim is_first_fault(ids, board, problem)
-
-  prove every chain: List<ControllerId> {
-    is_loop(snapshots, chain) == is_listed_loop(ids, board, chain)
   }
 }
 

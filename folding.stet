@@ -203,27 +203,3 @@ pub spec fn opening_of(
   proof ordering.parent_ranks_lower(wiring.snapshots, wiring.order, id)
   max(own, opening_of(wiring, twice, folded, link))
 }
-
-// Once each masked line on a path has had its turn, every line on it has reached its opening.
-pub proof fn path_has_opened(
-  wiring: Wiring,
-  twice: [ControllerId],
-  folded: Set<ControllerId>,
-  input: Input,
-  turn: Int,
-) {
-  require turn >= 0,
-    every hop in wiring.path_from(input) {
-      if is_masked(wiring.snapshots, hop) {
-        clearing_turn_of(twice, folded, hop.controller) <= turn
-      }
-    }
-
-  decreases rank(wiring.order, input.controller)
-  claim every hop in wiring.path_from(input) { opening_of(wiring, twice, folded, hop) <= turn }
-
-  if wiring.snapshots.get(input.controller)?.parent is some(link) {
-    ordering.parent_ranks_lower(wiring.snapshots, wiring.order, input.controller)
-    path_has_opened(wiring, twice, folded, link, turn)
-  }
-}

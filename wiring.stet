@@ -1,5 +1,7 @@
 // A set of snapshots that is known to form one tree, and the paths through it.
 
+part proofs/wiring
+
 import ./boards {
   Board, differ_only_in_masks, has_line, is_fed, is_loop, is_masked, is_path, is_root, parent_of,
 }
@@ -244,26 +246,4 @@ pub spec fn Wiring.has_same_wires(self, other: Wiring) -> Bool {
   differ_only_in_masks(@snapshots, other.snapshots)
     and (every input: Input { other.is_source(input) == @is_source(input) })
     and every input: Input { other.path_from(input) == @path_from(input) }
-}
-
-proof fn masks_leave_wires(a: Board, b: Board) {
-  require differ_only_in_masks(a, b)
-  claim every id: ControllerId { b.has(id) == a.has(id) }
-  claim every id: ControllerId { parent_of(b, id) == parent_of(a, id) }
-  claim every input: Input { is_fed(b, input) == is_fed(a, input) }
-  claim every input: Input { has_line(b, input) == has_line(a, input) }
-  claim if has_all_parents(a) { has_all_parents(b) }
-  claim if has_one_root_at_most(a) { has_one_root_at_most(b) }
-  claim if has_all_fed_lines(a) { has_all_fed_lines(b) }
-}
-
-proof fn masks_leave_path(a: Wiring, b: Wiring, input: Input) {
-  require differ_only_in_masks(a.snapshots, b.snapshots)
-  decreases rank(a.order, input.controller)
-  claim b.path_from(input) == a.path_from(input)
-
-  if a.snapshots.get(input.controller)?.parent is some(link) {
-    ordering.parent_ranks_lower(a.snapshots, a.order, input.controller)
-    masks_leave_path(a, b, link)
-  }
 }
