@@ -103,7 +103,7 @@ pub fn build<E>(ids: [ControllerId], fetch: readonly fn(ControllerId) -> Snapsho
     prove every board: Board {
       if answers_match(board) { faults.is_first_fault(ids, board, problem) }
     } by {
-      faults.fault_carries_over(snapshots, ids, board, problem)
+      faults.faults_carry_over(snapshots, ids, board)
     }
 
     fail problem
@@ -111,6 +111,8 @@ pub fn build<E>(ids: [ControllerId], fetch: readonly fn(ControllerId) -> Snapsho
 
   prove every board: Board {
     if answers_match(board) { faults.is_sound(ids, board) }
+  } by {
+    faults.faults_carry_over(snapshots, ids, board)
   }
 
   Tree { clashes: find_clashes(checked), wiring: checked }

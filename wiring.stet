@@ -2,79 +2,52 @@
 
 part proofs/wiring
 
-import ./boards {
-  Board, differ_only_in_masks, has_line, is_fed, is_loop, is_masked, is_path, is_root, parent_of,
-}
-import ./faults { Problem, has_all_fed_lines, has_all_parents, has_fault, has_one_root_at_most }
+import ./boards { Board, differ_only_in_masks, has_line, is_fed, is_masked, is_path, parent_of }
+import ./faults { Problem, feeds_real_lines, has_no_second_root, lists_parents }
 import ./ordering { is_parents_first, rank }
 import ./registers { ControllerId, Input, Vector }
 
 pub type Wiring {
   pub readonly snapshots: Board,
+  // The controllers, with each parent before its children.
   pub readonly order: List<ControllerId>,
   // The lines that a child's output feeds.
-  cascade_lines: Set<Input>,
+  fed_lines: Set<Input>,
 }
-  claim every input: Input { @cascade_lines.has(input) == is_fed(@snapshots, input) }
+  claim every input: Input { @fed_lines.has(input) == is_fed(@snapshots, input) }
   claim is_parents_first(@snapshots, @order)
   claim every id: ControllerId { @order.has(id) == @snapshots.has(id) }
-  claim has_all_parents(@snapshots)
-  claim has_one_root_at_most(@snapshots)
-  claim has_all_fed_lines(@snapshots)
+  claim lists_parents(@order, @snapshots)
+  claim has_no_second_root(@order, @snapshots)
+  claim feeds_real_lines(@order, @snapshots)
 
 // snapshots has an entry for each listed controller that has a snapshot.
-pub fn Wiring.new(listed: [ControllerId], snapshots: Board) -> Wiring fails Problem {
-  claim if succeeds { identical(result.snapshots, snapshots) }
-  claim if fails problem { has_fault(listed, snapshots, problem) }
-  claim (every id in listed { snapshots.has(id) }) or fails :parent_loop(_) | :no_snapshot(_)
-  claim if fails :two_roots(_, _) { has_all_parents(snapshots) }
-  claim if fails :no_such_line(_, _) {
-    has_all_parents(snapshots) and has_one_root_at_most(snapshots)
+pub fn Wiring.new(ids: [ControllerId], snapshots: Board) -> Wiring fails Problem {
+  proved require every id, _ in snapshots { ids.has(id) }
+  claim if succeeds {
+    identical(result.snapshots, snapshots) and faults.is_sound(ids, snapshots)
   }
 
-  claim every ids: List<ControllerId> {
-    if is_loop(snapshots, ids) { fails :parent_loop(_) }
-  }
+  claim if fails problem { faults.is_first_fault(ids, snapshots, problem) }
 
-  order = ordering.parents_first(snapshots) catch found { fail :parent_loop(found.controllers) }
-  prove every ids: List<ControllerId> { not is_loop(snapshots, ids) } by {
-    ordering.order_rules_out_loop(snapshots, order, ids)
-  }
+  order = faults.check(ids, snapshots)
+  Wiring { snapshots, order, fed_lines: fed_lines_of(snapshots) }
+}
 
-  if listed.find_where(id => not snapshots.has(id)) is some(at) { fail :no_snapshot(listed[at]) }
+fn fed_lines_of(snapshots: Board) -> Set<Input> {
+  claim every input: Input { result.has(input) == is_fed(snapshots, input) }
 
-  var cascade_lines = Set<Input>()
-  for id, snapshot in snapshots {
-    invariant every input in cascade_lines { is_fed(snapshots, input) }
-    invariant every other, child in snapshots {
-      if child.parent is some(link) and not _rest.has(other) {
-        snapshots.has(link.controller) and cascade_lines.has(link)
-      }
+  var lines = Set<Input>()
+  for _, snapshot in snapshots {
+    invariant every input in lines { is_fed(snapshots, input) }
+    invariant every id, child in snapshots {
+      if child.parent is some(link) and not _rest.has(id) { lines.has(link) }
     }
 
-    link = snapshot.parent else continue
-    if not snapshots.has(link.controller) { fail :unknown_parent(id, link.controller) }
-    cascade_lines.add(link)
+    if snapshot.parent is some(link) { lines.add(link) }
   }
 
-  var root: ControllerId? = none
-  for id, snapshot in snapshots {
-    invariant if root is some(first) { is_root(snapshots, first) and not _rest.has(first) }
-    invariant every other, _ in snapshots {
-      if is_root(snapshots, other) { _rest.has(other) or root == other }
-    }
-
-    if snapshot.parent is not none { continue }
-    if root is some(first) { fail :two_roots(first, id) }
-    root = id
-  }
-
-  for id, snapshot in snapshots {
-    link = snapshot.parent else continue
-    if not snapshots[link.controller].has_line(link.line) { fail :no_such_line(id, link) }
-  }
-
-  Wiring { snapshots, order, cascade_lines }
+  lines
 }
 
 // Returns the same wiring, with the mask bits of these lines set or cleared.
@@ -96,8 +69,8 @@ pub fn Wiring.with_bits(self, lines: Set<Input>, is_set: Bool) -> Wiring {
     snapshots[input.controller] = snapshots[input.controller].with_bit(input.line, is_set)
   }
 
-  proof masks_leave_wires(@snapshots, snapshots)
-  changed = Wiring { snapshots, order: @order, cascade_lines: @cascade_lines }
+  proof masks_leave_wires(@order, @snapshots, snapshots)
+  changed = Wiring { snapshots, order: @order, fed_lines: @fed_lines }
   prove every input: Input { changed.path_from(input) == @path_from(input) } by {
     masks_leave_path(self, changed, input)
   }
@@ -109,7 +82,7 @@ pub fn Wiring.has_source(self, input: Input) -> Bool {
   claim result == @is_source(input)
 
   snapshot = @snapshots.get(input.controller) else return false
-  snapshot.has_line(input.line) and not @cascade_lines.has(input)
+  snapshot.has_line(input.line) and not @fed_lines.has(input)
 }
 
 pub fn Wiring.sources(self) -> List<Input> {

@@ -2,15 +2,15 @@
 
 part of wiring
 
-proof fn masks_leave_wires(a: Board, b: Board) {
+proof fn masks_leave_wires(ids: [ControllerId], a: Board, b: Board) {
   require differ_only_in_masks(a, b)
   claim every id: ControllerId { b.has(id) == a.has(id) }
   claim every id: ControllerId { parent_of(b, id) == parent_of(a, id) }
   claim every input: Input { is_fed(b, input) == is_fed(a, input) }
   claim every input: Input { has_line(b, input) == has_line(a, input) }
-  claim if has_all_parents(a) { has_all_parents(b) }
-  claim if has_one_root_at_most(a) { has_one_root_at_most(b) }
-  claim if has_all_fed_lines(a) { has_all_fed_lines(b) }
+  claim if lists_parents(ids, a) { lists_parents(ids, b) }
+  claim if has_no_second_root(ids, a) { has_no_second_root(ids, b) }
+  claim if feeds_real_lines(ids, a) { feeds_real_lines(ids, b) }
 }
 
 proof fn masks_leave_path(a: Wiring, b: Wiring, input: Input) {
