@@ -57,7 +57,8 @@ Route is Shown {
 // The controllers as they were when their snapshots were fetched.
 pub type Tree {
   wiring: Wiring,
-  // Each vector that several unmasked sources share, with all of those sources.
+  // Each vector that several live sources share, with all of those sources. A source is live if
+  // nothing on its path is masked.
   pub readonly clashes: Map<Vector, List<Input>>,
 }
   claim lists_clashes(@wiring, @clashes)
@@ -154,8 +155,8 @@ pub spec fn answers_match(board: Board) -> Bool {
 fn find_clashes(checked: Wiring) -> Map<Vector, List<Input>> {
   claim lists_clashes(checked, result)
 
-  unmasked = checked.unmasked_sources()
-  var groups = unmasked.group_by(source => checked.vector(source))
+  live = checked.live_sources()
+  var groups = live.group_by(source => checked.vector(source))
   prove every _, group in groups { group.all_distinct(source => source) }
   prove every vector, group in groups {
     every source: Input { group.has(source) == checked.delivers(source, vector) }
@@ -225,7 +226,7 @@ pub fn Tree.plan(self, turn_on: [Input] = [], turn_off: [Input] = []) -> Plan fa
   }
 
   claim if succeeds {
-    planning.turns(@wiring, turn_on, turn_off, result.tree.wiring)
+    planning.is_fulfilled(@wiring, turn_on, turn_off, result.tree.wiring)
   }
 
   claim if succeeds {
@@ -241,7 +242,7 @@ pub fn Tree.plan(self, turn_on: [Input] = [], turn_off: [Input] = []) -> Plan fa
   }
 
   planning.check_lists(@wiring, turn_on, turn_off)
-  live = Set.of(@wiring.unmasked_sources())
+  live = Set.of(@wiring.live_sources())
   (writes, after) = planning.plan_writes(@wiring, live, turn_on, turn_off)
   clashes = find_clashes(after)
   new_clashes = find_new_clashes(clashes, live)

@@ -43,7 +43,7 @@ pub fn check_lists(wiring: Wiring, turn_on: [Input], turn_off: [Input]) fails Re
   }
 }
 
-// Returns the writes, and the wiring that they leave. live is the sources that nothing masks.
+// Returns the writes, and the wiring that they leave. live is the sources that are live before.
 pub fn plan_writes(
   before: Wiring,
   live: Set<Input>,
@@ -52,7 +52,7 @@ pub fn plan_writes(
 ) -> (List<Write>, Wiring) {
   proved require can_plan(before, turn_on, turn_off)
   proved require every input: Input { live.has(input) == before.is_live(input) }
-  claim turns(before, turn_on, turn_off, result.1)
+  claim is_fulfilled(before, turn_on, turn_off, result.1)
   claim replay.produces(before.snapshots, result.0, result.1.snapshots)
   claim replay.each_changes_its_word(before.snapshots, result.0)
   claim every count in 0..=result.0.size {
@@ -67,15 +67,15 @@ pub fn plan_writes(
   after = halfway.with_bits(to_clear, false)
   prove are_right_lines(before, turn_on, turn_off, to_clear, to_set)
   prove every input: Input {
-    after.is_live(input)
-      == ((before.is_live(input) or turn_on.has(input)) and not turn_off.has(input))
+    after.is_live(input) == should_be_live(before, turn_on, turn_off, input)
   } by {
-    live_after_both(before, halfway, after, turn_on, turn_off, to_clear, to_set, input)
+    live_after_clearing(before, halfway, after, turn_on, turn_off, to_clear, to_set, input)
   }
 
-  twice = changed_twice(before.snapshots, halfway.snapshots, after.snapshots)
-  folded = folding.safe_to_fold(before, live, twice, turn_on, to_set)
-  writes = writes_in_groups(before.snapshots, halfway.snapshots, after.snapshots, twice, folded)
+  candidates = fold_candidates(before.snapshots, halfway.snapshots, after.snapshots)
+  folded = folding.safe_to_fold(before, live, candidates, turn_on, to_set)
+  writes =
+    writes_in_groups(before.snapshots, halfway.snapshots, after.snapshots, candidates, folded)
   prove every count in 0..=writes.size {
     is_safe_stop(before, writes[..count], turn_off, after)
   } by {
@@ -87,7 +87,7 @@ pub fn plan_writes(
       turn_off,
       to_clear,
       to_set,
-      twice,
+      candidates,
       folded,
       writes[..count],
     )
@@ -145,15 +145,15 @@ fn bystander_gates(before: Wiring, live: Set<Input>, to_clear: Set<Input>) -> Se
   }
 
   above = gates_above(before, to_clear)
-  unblocked = before.with_bits(to_clear, false).unmasked_sources()
+  live_if_cleared = before.with_bits(to_clear, false).live_sources()
   prove every input: Input {
-    unblocked.has(input) == (before.is_source(input) and is_freed(before, to_clear, input))
+    live_if_cleared.has(input) == (before.is_source(input) and would_open(before, to_clear, input))
   }
 
   var gates = Set<Input>()
-  for at, source in unblocked {
+  for at, source in live_if_cleared {
     invariant every gate in gates { is_harmless_gate(before, to_clear, gate) }
-    invariant every input in unblocked[..at] {
+    invariant every input in live_if_cleared[..at] {
       if is_bystander(before, to_clear, input) { gates.has(gate_of(before, to_clear, input)) }
     }
 
@@ -185,8 +185,8 @@ fn gates_above(wiring: Wiring, to_clear: Set<Input>) -> Map<ControllerId, Input>
   gates
 }
 
-// Returns the controllers whose mask word changes at both steps, in the order of the listed ids.
-fn changed_twice(before: Board, halfway: Board, after: Board) -> List<ControllerId> {
+// Returns the controllers that have bits both to set and to clear, in the order of the listed ids.
+fn fold_candidates(before: Board, halfway: Board, after: Board) -> List<ControllerId> {
   proved require differ_only_in_masks(before, halfway), differ_only_in_masks(halfway, after)
   claim result.all_distinct(id => id)
   claim every id in result { before.has(id) }
@@ -201,40 +201,48 @@ fn writes_in_groups(
   before: Board,
   halfway: Board,
   after: Board,
-  twice: [ControllerId],
+  candidates: [ControllerId],
   folded: Set<ControllerId>,
 ) -> List<Write> {
   proved require differ_only_in_masks(before, halfway), differ_only_in_masks(halfway, after)
-  proved require twice.all_distinct(id => id), every id in twice { before.has(id) }
-  proved require every id in folded { twice.has(id) }
+  proved require candidates.all_distinct(id => id), every id in candidates { before.has(id) }
+  proved require every id in folded { candidates.has(id) }
   claim replay.produces(before, result, after)
   claim replay.each_changes_its_word(before, result)
   claim every count in 0..=result.size {
-    is_stage(before, halfway, after, twice, folded, result[..count])
+    is_stage(before, halfway, after, candidates, folded, result[..count])
   }
 
   // What the controllers hold just before the folded writes, and just after them.
-  early = with_snapshots(halfway, folded, before)
-  late = with_snapshots(halfway, folded, after)
+  before_folds = with_snapshots(halfway, folded, before)
+  after_folds = with_snapshots(halfway, folded, after)
 
   ids = before.keys()
-  setting = writes_between(ids, before, early)
-  both = writes_between(twice, early, late)
-  clearing = writes_between(ids, late, after)
-  proof replay.pass_produces(before, setting, early)
-  proof replay.pass_produces(early, both, late)
-  proof replay.pass_produces(late, clearing, after)
-  proof replay.passes_join(before, setting, early, both, late)
-  proof replay.passes_join(before, setting + both, late, clearing, after)
-  prove every count in 0..=setting.size + both.size + clearing.size {
-    is_stage(before, halfway, after, twice, folded, (setting + both + clearing)[..count])
+  setting = writes_between(ids, before, before_folds)
+  folded_writes = writes_between(candidates, before_folds, after_folds)
+  clearing = writes_between(ids, after_folds, after)
+  proof replay.pass_produces(before, setting, before_folds)
+  proof replay.pass_produces(before_folds, folded_writes, after_folds)
+  proof replay.pass_produces(after_folds, clearing, after)
+  proof replay.passes_join(before, setting, before_folds, folded_writes, after_folds)
+  proof replay.passes_join(before, setting + folded_writes, after_folds, clearing, after)
+  prove every count in 0..=setting.size + folded_writes.size + clearing.size {
+    is_stage(
+      before,
+      halfway,
+      after,
+      candidates,
+      folded,
+      (setting + folded_writes + clearing)[..count],
+    )
   } by {
     stop_is_stage(
-      before, halfway, after, twice, folded, setting, early, both, late, clearing, count,
+      before, halfway, after, candidates, folded, setting, before_folds, folded_writes, after_folds,
+      clearing, count,
     )
   }
 
-  setting + both + clearing
+  setting + folded_writes + clearing
 }
 
 // Returns the board, with these controllers as the other board has them.
@@ -305,21 +313,35 @@ pub spec fn is_first_refusal(
   turn_off: [Input],
   refusal: Refusal,
 ) -> Bool {
-  both = turn_on + turn_off
+  lines = turn_on + turn_off
   match refusal {
     :not_a_source(named) =>
-      both.find_where(input => not wiring.is_source(input)) is some(at) and both[at] == named
-    :in_both_lists(named) => (every input in both { wiring.is_source(input) })
+      lines.find_where(input => not wiring.is_source(input)) is some(at) and lines[at] == named
+    :in_both_lists(named) => (every input in lines { wiring.is_source(input) })
       and turn_on.find_where(source => turn_off.has(source)) is some(at)
       and turn_on[at] == named
   }
 }
 
-// The live sources are those that were live, with those turned on and without those turned off.
-pub spec fn turns(before: Wiring, turn_on: [Input], turn_off: [Input], after: Wiring) -> Bool {
+// The sources that should be live are those that were, with those turned on and without those
+// turned off.
+pub spec fn should_be_live(
+  before: Wiring,
+  turn_on: [Input],
+  turn_off: [Input],
+  input: Input,
+) -> Bool {
+  (before.is_live(input) or turn_on.has(input)) and not turn_off.has(input)
+}
+
+pub spec fn is_fulfilled(
+  before: Wiring,
+  turn_on: [Input],
+  turn_off: [Input],
+  after: Wiring,
+) -> Bool {
   every input: Input {
-    after.is_live(input)
-      == ((before.is_live(input) or turn_on.has(input)) and not turn_off.has(input))
+    after.is_live(input) == should_be_live(before, turn_on, turn_off, input)
   }
 }
 

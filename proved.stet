@@ -154,14 +154,15 @@ pub proof fn answers_follow_board(tree: Tree, ids: [ControllerId], board: Board,
 
   // A device that works is never called masked, and nobody is sent to the wrong mask bit.
   claim if tree.route(source) is some(route) and route.outcome is :masked(blocker) {
-    route.path.find_where(hop => not is_open(board, hop)) is some(at) and route.path[at] == blocker
+    route.path.find_where(hop => not is_bit_clear(board, hop)) is some(at)
+      and route.path[at] == blocker
   }
 
   // A handler is never installed for an interrupt that can't arrive, or at the wrong vector.
   claim if tree.route(source) is some(route) and vector_of(route) is some(vector) {
     board.get(source.controller) is some(own)
       and vector == own.vector_base + source.line
-      and every hop in route.path { is_open(board, hop) }
+      and every hop in route.path { is_bit_clear(board, hop) }
   }
 
   if tree.route(source) is some(route) { route_follows_board(tree, ids, board, route) }
@@ -172,28 +173,33 @@ proof fn route_follows_board(tree: Tree, ids: [ControllerId], board: Board, rout
   claim route.path.first() == route.source
   claim boards.is_path(board, route.path)
   claim if vector_of(route) is not none {
-    every hop in route.path { is_open(board, hop) }
+    every hop in route.path { is_bit_clear(board, hop) }
   }
 
   claim if route.outcome is :masked(blocker) {
-    route.path.find_where(hop => not is_open(board, hop)) is some(at) and route.path[at] == blocker
+    route.path.find_where(hop => not is_bit_clear(board, hop)) is some(at)
+      and route.path[at] == blocker
   }
 
   prove every hop in route.path { ids.has(hop.controller) }
-  prove every hop in route.path { is_open(board, hop) == not boards.is_masked(board, hop) } by {
-    open_means_unmasked(board, hop)
+  prove every hop in route.path {
+    is_bit_clear(board, hop) == not boards.is_masked(board, hop)
+  } by {
+    clear_means_not_masked(board, hop)
   }
 }
 
-proof fn open_means_unmasked(board: Board, hop: Input) {
-  claim if board.has(hop.controller) { is_open(board, hop) == not boards.is_masked(board, hop) }
+proof fn clear_means_not_masked(board: Board, hop: Input) {
+  claim if board.has(hop.controller) {
+    is_bit_clear(board, hop) == not boards.is_masked(board, hop)
+  }
 }
 
 spec fn is_real(board: Board, input: Input) -> Bool {
   board.get(input.controller) is some(snapshot) and 0 <= input.line < snapshot.line_count
 }
 
-spec fn is_open(board: Board, hop: Input) -> Bool {
+spec fn is_bit_clear(board: Board, hop: Input) -> Bool {
   board.get(hop.controller) is some(snapshot) and (snapshot.mask & (u32(1) << hop.line)) == 0
 }
 

@@ -12,14 +12,14 @@ pub spec fn mask_after(board: Board, writes: [Write], id: ControllerId) -> u32? 
   if last.controller == id { last.after } else { mask_after(board, writes[..writes.size - 1], id) }
 }
 
-// Whether a line is a source that nothing masks once these writes are made.
+// Whether a line is a live source once these writes are made.
 pub spec fn is_live_after(wiring: Wiring, writes: [Write], input: Input) -> Bool {
   wiring.is_source(input)
-    and every hop in wiring.path_from(input) { is_open_after(wiring.snapshots, writes, hop) }
+    and every hop in wiring.path_from(input) { is_bit_clear_after(wiring.snapshots, writes, hop) }
 }
 
 // Whether a line's own bit is clear once these writes are made.
-pub spec fn is_open_after(board: Board, writes: [Write], line: Input) -> Bool {
+pub spec fn is_bit_clear_after(board: Board, writes: [Write], line: Input) -> Bool {
   mask_after(board, writes, line.controller) is some(mask) and (mask >> line.line) % 2 == 0
 }
 

@@ -128,12 +128,10 @@ pub fn Wiring.path(self, input: Input) -> List<Input> {
   }
 }
 
-// Returns the sources that nothing masks. It doesn't walk their paths, which would take quadratic
+// Returns the live sources. It doesn't walk their paths, which would take quadratic
 // time on a deep chain.
-pub fn Wiring.unmasked_sources(self) -> List<Input> {
-  claim every input: Input {
-    result.has(input) == (@is_source(input) and @is_clear(input))
-  }
+pub fn Wiring.live_sources(self) -> List<Input> {
+  claim every input: Input { result.has(input) == @is_live(input) }
 
   claim result.all_distinct(input => input)
 
@@ -179,21 +177,24 @@ pub spec fn Wiring.is_source(self, input: Input) -> Bool {
   has_line(@snapshots, input) and not is_fed(@snapshots, input)
 }
 
-// Whether a line is a source that reaches the processor with this vector.
+// Whether a line is a live source that has this vector.
 pub spec fn Wiring.delivers(self, input: Input, vector: Int) -> Bool {
-  @is_source(input)
-    and @is_clear(input)
-    and vector == @snapshots[input.controller].vector_base + input.line
+  @is_live(input) and vector == @snapshots[input.controller].vector_base + input.line
 }
 
-pub spec fn Wiring.is_live(self, input: Input) -> Bool { @is_source(input) and @is_clear(input) }
+pub spec fn Wiring.is_live(self, input: Input) -> Bool {
+  @is_source(input) and @has_open_path(input)
+}
 
-pub spec fn Wiring.is_clear(self, input: Input) -> Bool {
+// Nothing on the line's path is masked. Unlike is_live, it also suits a line that a child feeds.
+pub spec fn Wiring.has_open_path(self, input: Input) -> Bool {
   every hop in @path_from(input) { not is_masked(@snapshots, hop) }
 }
 
 spec fn Wiring.is_cut_off(self, id: ControllerId) -> Bool {
-  @snapshots.get(id) is some(snapshot) and snapshot.parent is some(link) and not @is_clear(link)
+  @snapshots.get(id) is some(snapshot)
+    and snapshot.parent is some(link)
+    and not @has_open_path(link)
 }
 
 pub spec fn Wiring.path_from(self, input: Input) -> [Input] {

@@ -13,15 +13,15 @@ spec fn covers_paths(wiring: Wiring, sources: [Input], lines: Set<Input>) -> Boo
 }
 
 // Once these lines are cleared, nothing on the input's path is masked.
-spec fn is_freed(wiring: Wiring, to_clear: Set<Input>, input: Input) -> Bool {
+spec fn would_open(wiring: Wiring, to_clear: Set<Input>, input: Input) -> Bool {
   every hop in wiring.path_from(input) { to_clear.has(hop) or not is_masked(wiring.snapshots, hop) }
 }
 
 spec fn is_bystander(wiring: Wiring, to_clear: Set<Input>, input: Input) -> Bool {
   wiring.is_source(input)
-    and not wiring.is_clear(input)
+    and not wiring.has_open_path(input)
     and not to_clear.has(input)
-    and is_freed(wiring, to_clear, input)
+    and would_open(wiring, to_clear, input)
 }
 
 spec fn gate_of(wiring: Wiring, to_clear: Set<Input>, input: Input) -> Input {
@@ -40,12 +40,12 @@ spec fn gate_above(wiring: Wiring, to_clear: Set<Input>, id: ControllerId) -> In
 
 // Setting this line's bit stops no source that's live, and none that's to be turned on.
 spec fn is_harmless_gate(wiring: Wiring, to_clear: Set<Input>, gate: Input) -> Bool {
-  has_line(wiring.snapshots, gate) and not to_clear.has(gate) and not wiring.is_clear(gate)
+  has_line(wiring.snapshots, gate) and not to_clear.has(gate) and not wiring.has_open_path(gate)
 }
 
 // A bystander is masked only by lines that are to be cleared, and those are all above its gate.
 proof fn gate_is_harmless(wiring: Wiring, to_clear: Set<Input>, input: Input) {
-  require is_harmless_gate(wiring, to_clear, input), is_freed(wiring, to_clear, input)
+  require is_harmless_gate(wiring, to_clear, input), would_open(wiring, to_clear, input)
   decreases rank(wiring.order, input.controller)
   claim is_harmless_gate(wiring, to_clear, gate_of(wiring, to_clear, input))
 
@@ -69,7 +69,7 @@ spec fn are_right_lines(
       turn_off.has(line) or is_harmless_gate(wiring, to_clear, line)
     })
     and (every source in turn_off {
-      if wiring.is_clear(source) { to_set.has(source) }
+      if wiring.has_open_path(source) { to_set.has(source) }
     })
     and every input: Input {
       if is_bystander(wiring, to_clear, input) { to_set.has(gate_of(wiring, to_clear, input)) }
@@ -87,15 +87,15 @@ proof fn path_is_covered(wiring: Wiring, sources: [Input], lines: Set<Input>, in
 }
 
 // So neither a gate nor another source is on the path of a live source.
-proof fn hops_of_clear_path(wiring: Wiring, input: Input) {
-  require wiring.is_clear(input)
+proof fn hops_of_open_path(wiring: Wiring, input: Input) {
+  require wiring.has_open_path(input)
   decreases rank(wiring.order, input.controller)
   claim every hop in wiring.path_from(input) {
-    wiring.is_clear(hop) and (hop == input or not wiring.is_source(hop))
+    wiring.has_open_path(hop) and (hop == input or not wiring.is_source(hop))
   }
 
   if wiring.snapshots.get(input.controller)?.parent is some(link) {
-    hops_of_clear_path(wiring, link)
+    hops_of_open_path(wiring, link)
   }
 }
 
@@ -113,10 +113,10 @@ proof fn live_after_setting(
   require before.changes_to(halfway, to_set, true)
   claim halfway.is_live(input) == (before.is_live(input) and not turn_off.has(input))
 
-  if before.is_live(input) { hops_of_clear_path(before, input) }
+  if before.is_live(input) { hops_of_open_path(before, input) }
 }
 
-proof fn live_after_both(
+proof fn live_after_clearing(
   before: Wiring,
   halfway: Wiring,
   after: Wiring,
@@ -128,8 +128,7 @@ proof fn live_after_both(
 ) {
   require are_right_lines(before, turn_on, turn_off, to_clear, to_set)
   require before.changes_to(halfway, to_set, true), halfway.changes_to(after, to_clear, false)
-  claim after.is_live(input)
-    == ((before.is_live(input) or turn_on.has(input)) and not turn_off.has(input))
+  claim after.is_live(input) == should_be_live(before, turn_on, turn_off, input)
 
   live_after_setting(before, halfway, turn_on, turn_off, to_clear, to_set, input)
   prove after.path_from(input) == before.path_from(input)
@@ -171,22 +170,22 @@ spec fn is_still_setting(before: Board, halfway: Board, made: [Write]) -> Bool {
   }
 }
 
-// Only folded controllers with a later turn have bits left to set, and only those that have had
-// their turn have cleared any. The writes that only clear bits count as one more turn.
-spec fn is_at_turn(
+// Only folded controllers with a later slot have bits left to set, and only those that have had
+// their slot have cleared any. The writes that only clear bits count as one more slot.
+spec fn is_at_slot(
   before: Board,
   halfway: Board,
   after: Board,
-  twice: [ControllerId],
+  candidates: [ControllerId],
   folded: Set<ControllerId>,
   made: [Write],
-  turn: Int,
+  slot: Int,
 ) -> Bool {
-  turn >= 0 and every id: ControllerId {
+  slot >= 0 and every id: ControllerId {
     word = replay.mask_after(before, made, id)
     word == halfway.get(id)?.mask
-      or (word == after.get(id)?.mask and folding.clearing_turn_of(twice, folded, id) <= turn)
-      or (word == before.get(id)?.mask and folded.has(id) and rank(twice, id) > turn)
+      or (word == after.get(id)?.mask and folding.clearing_slot_of(candidates, folded, id) <= slot)
+      or (word == before.get(id)?.mask and folded.has(id) and rank(candidates, id) > slot)
   }
 }
 
@@ -195,12 +194,12 @@ spec fn is_stage(
   before: Board,
   halfway: Board,
   after: Board,
-  twice: [ControllerId],
+  candidates: [ControllerId],
   folded: Set<ControllerId>,
   made: [Write],
 ) -> Bool {
-  is_still_setting(before, halfway, made) or any turn: Int {
-    is_at_turn(before, halfway, after, twice, folded, made, turn)
+  is_still_setting(before, halfway, made) or any slot: Int {
+    is_at_slot(before, halfway, after, candidates, folded, made, slot)
   }
 }
 
@@ -208,53 +207,60 @@ proof fn stop_is_stage(
   before: Board,
   halfway: Board,
   after: Board,
-  twice: [ControllerId],
+  candidates: [ControllerId],
   folded: Set<ControllerId>,
   setting: [Write],
-  early: Board,
-  both: [Write],
-  late: Board,
+  before_folds: Board,
+  folded_writes: [Write],
+  after_folds: Board,
   clearing: [Write],
   count: Int,
 ) {
-  require is_mix(halfway, folded, before, early), is_mix(halfway, folded, after, late)
-  require replay.is_one_pass(before, setting, early), replay.produces(before, setting, early)
-  require replay.is_one_pass(early, both, late), replay.produces(before, setting + both, late)
-  require replay.is_one_pass(late, clearing, after), is_in_order(twice, both)
-  require every id in folded { twice.has(id) }
-  require 0 <= count <= setting.size + both.size + clearing.size
+  require is_mix(halfway, folded, before, before_folds), is_mix(halfway, folded, after, after_folds)
+  require replay.is_one_pass(before, setting, before_folds),
+    replay.produces(before, setting, before_folds)
+  require replay.is_one_pass(before_folds, folded_writes, after_folds),
+    replay.produces(before, setting + folded_writes, after_folds)
+  require replay.is_one_pass(after_folds, clearing, after), is_in_order(candidates, folded_writes)
+  require every id in folded { candidates.has(id) }
+  require 0 <= count <= setting.size + folded_writes.size + clearing.size
 
-  spec made = (setting + both + clearing)[..count]
-  claim is_stage(before, halfway, after, twice, folded, made)
+  spec made = (setting + folded_writes + clearing)[..count]
+  claim is_stage(before, halfway, after, candidates, folded, made)
 
   if count <= setting.size {
     prove every id: ControllerId {
       word = replay.mask_after(before, made, id)
-      word == before.get(id)?.mask or word == early.get(id)?.mask
+      word == before.get(id)?.mask or word == before_folds.get(id)?.mask
     } by {
-      replay.partway(before, setting, early, count, id)
+      replay.partway(before, setting, before_folds, count, id)
     }
-  } else if count <= setting.size + both.size {
+  } else if count <= setting.size + folded_writes.size {
     done = count - setting.size
-    turn = rank(twice, both[done - 1].controller)
+    slot = rank(candidates, folded_writes[done - 1].controller)
     prove every id: ControllerId {
       word = replay.mask_after(before, made, id)
-      word == if rank(twice, id) <= turn { late.get(id)?.mask } else { early.get(id)?.mask }
+      word
+        == if rank(candidates, id) <= slot {
+          after_folds.get(id)?.mask
+        } else {
+          before_folds.get(id)?.mask
+        }
     } by {
-      replay.partway_after(before, setting, early, both, late, done, id)
+      replay.partway_after(before, setting, before_folds, folded_writes, after_folds, done, id)
     }
 
-    prove is_at_turn(before, halfway, after, twice, folded, made, turn)
+    prove is_at_slot(before, halfway, after, candidates, folded, made, slot)
   } else {
-    done = count - setting.size - both.size
+    done = count - setting.size - folded_writes.size
     prove every id: ControllerId {
       word = replay.mask_after(before, made, id)
-      word == late.get(id)?.mask or word == after.get(id)?.mask
+      word == after_folds.get(id)?.mask or word == after.get(id)?.mask
     } by {
-      replay.partway_after(before, setting + both, late, clearing, after, done, id)
+      replay.partway_after(before, setting + folded_writes, after_folds, clearing, after, done, id)
     }
 
-    prove is_at_turn(before, halfway, after, twice, folded, made, twice.size)
+    prove is_at_slot(before, halfway, after, candidates, folded, made, candidates.size)
   }
 }
 
@@ -267,14 +273,16 @@ spec fn is_right_plan(
   turn_off: [Input],
   to_clear: Set<Input>,
   to_set: Set<Input>,
-  twice: [ControllerId],
+  candidates: [ControllerId],
   folded: Set<ControllerId>,
 ) -> Bool {
   are_right_lines(before, turn_on, turn_off, to_clear, to_set)
     and before.changes_to(halfway, to_set, true)
     and halfway.changes_to(after, to_clear, false)
     and every line in to_set {
-      if folded.has(line.controller) { folding.is_in_time(before, twice, folded, turn_on, line) }
+      if folded.has(line.controller) {
+        folding.is_in_time(before, candidates, folded, turn_on, line)
+      }
     }
 }
 
@@ -288,13 +296,15 @@ proof fn coming_on_is_safe(
   turn_off: [Input],
   to_clear: Set<Input>,
   to_set: Set<Input>,
-  twice: [ControllerId],
+  candidates: [ControllerId],
   folded: Set<ControllerId>,
   made: [Write],
   input: Input,
 ) {
-  require is_right_plan(before, halfway, after, turn_on, turn_off, to_clear, to_set, twice, folded)
-  require is_stage(before.snapshots, halfway.snapshots, after.snapshots, twice, folded, made)
+  require is_right_plan(
+    before, halfway, after, turn_on, turn_off, to_clear, to_set, candidates, folded,
+  )
+  require is_stage(before.snapshots, halfway.snapshots, after.snapshots, candidates, folded, made)
   require replay.is_live_after(before, made, input), not before.is_live(input)
   claim turn_on.has(input)
   claim every source in turn_off {
@@ -302,31 +312,34 @@ proof fn coming_on_is_safe(
   }
 
   prove not is_still_setting(before.snapshots, halfway.snapshots, made)
-  prove every turn: Int {
-    if is_at_turn(before.snapshots, halfway.snapshots, after.snapshots, twice, folded, made, turn) {
+  prove every slot: Int {
+    if is_at_slot(
+      before.snapshots, halfway.snapshots, after.snapshots, candidates, folded, made, slot,
+    ) {
       turn_on.has(input) and every source in turn_off {
         not (before.is_live(source) and replay.is_live_after(before, made, source))
       }
     }
   } by {
     prove every line: Input {
-      if replay.is_open_after(before.snapshots, made, line) and is_masked(before.snapshots, line) {
-        to_clear.has(line) and folding.clearing_turn_of(twice, folded, line.controller) <= turn
+      if replay.is_bit_clear_after(before.snapshots, made, line)
+          and is_masked(before.snapshots, line) {
+        to_clear.has(line) and folding.clearing_slot_of(candidates, folded, line.controller) <= slot
       }
     }
 
     prove every line in to_set { not to_clear.has(line) }
     prove every line in to_set {
-      if replay.is_open_after(before.snapshots, made, line) {
-        folded.has(line.controller) and rank(twice, line.controller) > turn
+      if replay.is_bit_clear_after(before.snapshots, made, line) {
+        folded.has(line.controller) and rank(candidates, line.controller) > slot
       }
     }
 
-    folding.path_has_opened(before, twice, folded, input, turn)
+    folding.path_has_opened(before, candidates, folded, input, slot)
     if is_bystander(before, to_clear, input) { gate_is_harmless(before, to_clear, input) }
     prove not is_bystander(before, to_clear, input)
     prove turn_on.has(input)
-    prove folding.opening_of(before, twice, folded, input) <= turn
+    prove folding.opening_of(before, candidates, folded, input) <= slot
   }
 }
 
@@ -339,18 +352,20 @@ proof fn stop_is_safe(
   turn_off: [Input],
   to_clear: Set<Input>,
   to_set: Set<Input>,
-  twice: [ControllerId],
+  candidates: [ControllerId],
   folded: Set<ControllerId>,
   made: [Write],
 ) {
-  require is_right_plan(before, halfway, after, turn_on, turn_off, to_clear, to_set, twice, folded)
-  require is_stage(before.snapshots, halfway.snapshots, after.snapshots, twice, folded, made)
-  require turns(before, turn_on, turn_off, after)
+  require is_right_plan(
+    before, halfway, after, turn_on, turn_off, to_clear, to_set, candidates, folded,
+  )
+  require is_stage(before.snapshots, halfway.snapshots, after.snapshots, candidates, folded, made)
+  require is_fulfilled(before, turn_on, turn_off, after)
   claim is_safe_stop(before, made, turn_off, after)
 
   prove every line: Input {
     if before.snapshots.has(line.controller) and not is_masked(halfway.snapshots, line) {
-      replay.is_open_after(before.snapshots, made, line)
+      replay.is_bit_clear_after(before.snapshots, made, line)
     }
   }
 
@@ -370,7 +385,7 @@ proof fn stop_is_safe(
     }
   } by {
     coming_on_is_safe(
-      before, halfway, after, turn_on, turn_off, to_clear, to_set, twice, folded, made, input,
+      before, halfway, after, turn_on, turn_off, to_clear, to_set, candidates, folded, made, input,
     )
   }
 }

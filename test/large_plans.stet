@@ -48,7 +48,7 @@ fn hold_back_a_chain() {
   )
 }
 
-// Each controller has bystanders to mask, and a line to unmask. Children are listed before their
+// Each controller has bystanders to mask, and a bit to clear. Children are listed before their
 // parents, so each folded write is in time.
 fn fold_a_chain() {
   plan = chain(_ => 1).plan(turn_on: [Input { controller: 0, line: 0 }])
@@ -73,10 +73,10 @@ fn fold_half_a_chain() {
     turn_off: [Input { controller: size - 1, line: 2 }],
   )
 
-  late = List.filled_by(half - 1, at => size - 2 - at)
+  written_twice = List.filled_by(half - 1, at => size - 2 - at)
   folded = [size - 1] + List.filled_by(half, at => half - 1 - at)
   check(
-    plan.writes.map(write => write.controller) == late + folded + late,
+    plan.writes.map(write => write.controller) == written_twice + folded + written_twice,
     "two writes for each controller of the upper half but the top, and one for the rest",
   )
 }
