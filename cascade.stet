@@ -12,6 +12,7 @@ import ./faults
 import ./planning
 import ./registers
 import ./replay
+import ./requests
 import ./wiring { Wiring }
 
 pub type ControllerId = registers.ControllerId
@@ -22,7 +23,7 @@ pub type Input = registers.Input
 pub type Snapshot = registers.Snapshot
 pub type Problem = faults.Problem
 pub type Write = registers.Write
-pub type Refusal = planning.Refusal
+pub type Refusal = requests.Refusal
 
 pub type Outcome =
   // It reaches the processor, and no other source does with this vector.
@@ -220,13 +221,13 @@ fn Tree.trace(self, source: Input) -> Route {
 // Plans the writes that turn these sources on and off, and leave every other source live or masked
 // as it is. A source is live if nothing on its path is masked. It writes nothing itself.
 pub fn Tree.plan(self, turn_on: [Input] = [], turn_off: [Input] = []) -> Plan fails Refusal {
-  claim succeeds == planning.can_plan(@wiring, turn_on, turn_off)
+  claim succeeds == requests.can_plan(@wiring, turn_on, turn_off)
   claim if fails refusal {
-    planning.is_first_refusal(@wiring, turn_on, turn_off, refusal)
+    requests.is_first_refusal(@wiring, turn_on, turn_off, refusal)
   }
 
   claim if succeeds {
-    planning.is_fulfilled(@wiring, turn_on, turn_off, result.tree.wiring)
+    requests.is_fulfilled(@wiring, turn_on, turn_off, result.tree.wiring)
   }
 
   claim if succeeds {
@@ -241,7 +242,7 @@ pub fn Tree.plan(self, turn_on: [Input] = [], turn_off: [Input] = []) -> Plan fa
     }
   }
 
-  planning.check_lists(@wiring, turn_on, turn_off)
+  requests.check_lists(@wiring, turn_on, turn_off)
   live = Set.of(@wiring.live_sources())
   (writes, after) = planning.plan_writes(@wiring, live, turn_on, turn_off)
   clashes = find_clashes(after)

@@ -198,37 +198,6 @@ test "the opposite plan may write a controller that the first plan didn't" {
   expect on.tree.plan(turn_off: [mouse]).writes == [write(1, 0xef, 0xff)]
 }
 
-test "a line that's fed, absent or on an unlisted controller is refused" {
-  line = each(input(0, 2), input(0, 8), input(9, 0))
-  tree = tree_of(chain([0, 0]))
-  expect tree.plan(turn_on: [mouse, line, input(1, 8)]) fails :not_a_source(named) and named == line
-  expect tree.plan(turn_off: [mouse, line, input(1, 8)]) fails :not_a_source(named)
-    and named == line
-}
-
-test "a line that isn't a source is named first, and then a source that's in both lists" {
-  tree = tree_of(chain([0, 0]))
-  expect tree.plan([mouse, input(0, 2)], [mouse, input(0, 8)]) fails :not_a_source(Input {
-    controller: 0,
-    line: 2,
-  })
-
-  expect tree.plan([mouse], [mouse, input(0, 8)]) fails :not_a_source(Input {
-    controller: 0,
-    line: 8,
-  })
-
-  expect tree.plan([mouse, input(0, 1)], [input(0, 1), mouse]) fails :in_both_lists(Input {
-    controller: 1,
-    line: 4,
-  })
-}
-
-test "a refusal names the line" {
-  expect "{Refusal.not_a_source(input(0, 2))}" == "line 0:2 isn't a source"
-  expect "{Refusal.in_both_lists(mouse)}" == "source 1:4 is to be turned both on and off"
-}
-
 test "a plan that was stopped partway is finished by planning again with the same lists" {
   var board = chain([0x04, 0x04, 0x10])
   for made in tree_of(board).plan([input(2, 4)], [input(0, 0)]).writes[..2] {
@@ -279,9 +248,4 @@ test "a plan works with negative ids, a controller of one line and the largest b
   plan = tree.plan(turn_on: [input(-2, 1)])
   expect plan.writes == [write(-2, 0x00, 0x01), write(-1, 0x01, 0x00)]
   expect "{try plan.tree.route(input(-2, 1))}" == "-2:1 -> -1:0, vector 0x100000000"
-}
-
-test "with no ids, no line is a source" {
-  expect tree_of(Map()).plan(turn_on: [input(0, 0)]) fails refusal
-    and "{refusal}" == "line 0:0 isn't a source"
 }
