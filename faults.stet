@@ -89,7 +89,6 @@ fn check_roots(board: Board) fails Problem {
 }
 
 fn check_fed_lines(board: Board) fails Problem {
-  proved require lists_parents(board.keys(), board)
   claim if succeeds { feeds_real_lines(board.keys(), board) }
   claim if fails problem {
     problem is :no_such_line(id, link) and feeds_absent_line(board.keys(), board, id, link)
@@ -97,7 +96,8 @@ fn check_fed_lines(board: Board) fails Problem {
 
   for id, snapshot in board {
     link = snapshot.parent else continue
-    if not board[link.controller].has_line(link.line) { fail :no_such_line(id, link) }
+    is_real = board.get(link.controller) is some(parent) and parent.has_line(link.line)
+    if not is_real { fail :no_such_line(id, link) }
   }
 }
 
