@@ -243,10 +243,10 @@ pub fn Tree.plan(self, turn_on: [Input] = [], turn_off: [Input] = []) -> Plan fa
   }
 
   requests.check_lists(@wiring, turn_on, turn_off)
-  live = Set.of(@wiring.live_sources())
-  (writes, after) = planning.plan_writes(@wiring, live, turn_on, turn_off)
+  was_live = Set.of(@wiring.live_sources())
+  (writes, after) = planning.plan_writes(@wiring, was_live, turn_on, turn_off)
   clashes = find_clashes(after)
-  new_clashes = find_new_clashes(clashes, live)
+  new_clashes = find_new_clashes(clashes, was_live)
   Plan { writes, tree: Tree { wiring: after, clashes }, new_clashes }
 }
 

@@ -10,41 +10,32 @@ part proofs/folding
 
 import ./boards { is_masked }
 import ./ordering { rank }
+import ./picking { Change }
 import ./registers { ControllerId, Input }
 import ./wiring { Wiring }
 
 // Returns the candidates that aren't late. They're given in the order of their slots.
-// live is the sources that are live before.
-pub fn safe_to_fold(
-  wiring: Wiring,
-  live: Set<Input>,
-  candidates: [ControllerId],
-  turn_on: [Input],
-  to_set: Set<Input>,
-) -> Set<ControllerId> {
-  proved require every input: Input { live.has(input) == wiring.is_live(input) }
+pub fn safe_to_fold(change: Change, candidates: [ControllerId]) -> Set<ControllerId> {
   proved require candidates.all_distinct(id => id),
-    every id in candidates { wiring.snapshots.has(id) }
-  proved require every source in turn_on { wiring.snapshots.has(source.controller) }
+    every id in candidates { change.before.snapshots.has(id) }
   claim every id in result { candidates.has(id) }
-  claim every line in to_set {
-    if result.has(line.controller) { is_in_time(wiring, candidates, result, turn_on, line) }
-  }
+  claim are_in_time(change, candidates, result)
 
+  wiring = change.before
   if candidates.is_empty() { return Set() }
 
   var duties = Duties { turning_off: Set(), gating: Set() }
-  for line in to_set {
-    invariant every done in to_set {
+  for line in change.to_set {
+    invariant every done in change.to_set {
       _rest.has(done)
-        or if live.has(done) {
+        or if change.was_live.has(done) {
           duties.turning_off.has(done.controller)
         } else {
           duties.gating.has(done.controller)
         }
     }
 
-    if live.has(line) {
+    if change.was_live.has(line) {
       duties.turning_off.add(line.controller)
     } else {
       duties.gating.add(line.controller)
@@ -55,16 +46,16 @@ pub fn safe_to_fold(
   // that is right up to the slot at which the first one does.
   trial = Schedule(wiring, candidates, duties, candidates.size)
   var first_on = candidates.size
-  for at, source in turn_on {
-    invariant every done in turn_on[..at] {
+  for at, source in change.turn_on {
+    invariant every done in change.turn_on[..at] {
       wiring.is_live(done) or first_on <= opening_of(wiring, candidates, trial.folded, done)
     }
 
-    if not live.has(source) { first_on = min(first_on, trial.opening(wiring, source)) }
+    if not change.was_live.has(source) { first_on = min(first_on, trial.opening(wiring, source)) }
   }
 
   folded = Schedule(wiring, candidates, duties, first_on).folded
-  prove every source in turn_on {
+  prove every source in change.turn_on {
     wiring.is_live(source) or first_on <= opening_of(wiring, candidates, folded, source)
   } by {
     trial_is_right_until(wiring, candidates, duties, first_on, trial.folded, folded, source)
@@ -163,17 +154,27 @@ fn Schedule.opening(self, wiring: Wiring, line: Input) -> Int {
   if wiring.masks(line) { max(above, @clearing_slot(line.controller)) } else { above }
 }
 
-// The line's controller has its slot by the line's deadline.
-pub spec fn is_in_time(
-  wiring: Wiring,
+// Each folded controller has its slot by the deadline of each bit that it sets.
+pub spec fn are_in_time(
+  change: Change,
   candidates: [ControllerId],
   folded: Set<ControllerId>,
-  turn_on: [Input],
+) -> Bool {
+  every line in change.to_set {
+    if folded.has(line.controller) { is_in_time(change, candidates, folded, line) }
+  }
+}
+
+spec fn is_in_time(
+  change: Change,
+  candidates: [ControllerId],
+  folded: Set<ControllerId>,
   line: Input,
 ) -> Bool {
+  wiring = change.before
   slot = rank(candidates, line.controller)
   if wiring.is_live(line) {
-    every source in turn_on {
+    every source in change.turn_on {
       wiring.is_live(source) or slot <= opening_of(wiring, candidates, folded, source)
     }
   } else {
