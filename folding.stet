@@ -14,12 +14,42 @@ import ./picking { Change }
 import ./registers { ControllerId, Input }
 import ./wiring { Wiring }
 
-// Returns the candidates that aren't late. They're given in the order of their slots.
-pub fn safe_to_fold(change: Change, candidates: [ControllerId]) -> Set<ControllerId> {
+pub type Folds {
+  // In the order of their slots.
+  pub readonly candidates: List<ControllerId>,
+  // The candidates that aren't late.
+  pub readonly folded: Set<ControllerId>,
+}
+  claim every id in @folded { @candidates.has(id) }
+  claim @candidates.all_distinct(id => id)
+
+pub fn Folds.new(change: Change) -> Folds {
+  claim result.is_safe_for(change)
+
+  candidates = fold_candidates(change)
+  folded = safe_to_fold(change, candidates)
+  Folds { candidates, folded }
+}
+
+// Returns the controllers that have bits both to set and to clear, in the order of the listed ids.
+fn fold_candidates(change: Change) -> List<ControllerId> {
+  claim result.all_distinct(id => id)
+  claim every id in result { change.before.snapshots.has(id) }
+
+  change.before.snapshots.keys().filter(id => {
+    mask = change.halfway.snapshots[id].mask
+    mask != change.before.snapshots[id].mask and mask != change.after.snapshots[id].mask
+  })
+}
+
+// Returns the candidates that aren't late.
+fn safe_to_fold(change: Change, candidates: [ControllerId]) -> Set<ControllerId> {
   proved require candidates.all_distinct(id => id),
     every id in candidates { change.before.snapshots.has(id) }
   claim every id in result { candidates.has(id) }
-  claim are_in_time(change, candidates, result)
+  claim every line in change.to_set {
+    if result.has(line.controller) { is_in_time(change, candidates, result, line) }
+  }
 
   wiring = change.before
   if candidates.is_empty() { return Set() }
@@ -154,17 +184,25 @@ fn Schedule.opening(self, wiring: Wiring, line: Input) -> Int {
   if wiring.masks(line) { max(above, @clearing_slot(line.controller)) } else { above }
 }
 
-// Each folded controller has its slot by the deadline of each bit that it sets.
-pub spec fn are_in_time(
-  change: Change,
-  candidates: [ControllerId],
-  folded: Set<ControllerId>,
-) -> Bool {
-  every line in change.to_set {
-    if folded.has(line.controller) { is_in_time(change, candidates, folded, line) }
+// The candidates are the change's controllers, and each folded one sets its bits in time.
+pub spec fn Folds.is_safe_for(self, change: Change) -> Bool {
+  (every id in @candidates { change.before.snapshots.has(id) }) and every line in change.to_set {
+    if @folded.has(line.controller) { is_in_time(change, @candidates, @folded, line) }
   }
 }
 
+pub spec fn Folds.slot(self, id: ControllerId) -> Int { rank(@candidates, id) }
+
+pub spec fn Folds.clearing_slot(self, id: ControllerId) -> Int {
+  clearing_slot_of(@candidates, @folded, id)
+}
+
+pub spec fn Folds.opening(self, wiring: Wiring, line: Input) -> Int {
+  opening_of(wiring, @candidates, @folded, line)
+}
+
+// The line's controller has its slot by the line's deadline. This and the terms below take the two
+// parts of a Folds, since they also describe one that's still being worked out.
 spec fn is_in_time(
   change: Change,
   candidates: [ControllerId],
@@ -182,7 +220,7 @@ spec fn is_in_time(
   }
 }
 
-pub spec fn clearing_slot_of(
+spec fn clearing_slot_of(
   candidates: [ControllerId],
   folded: Set<ControllerId>,
   id: ControllerId,
@@ -191,7 +229,7 @@ pub spec fn clearing_slot_of(
 }
 
 // A line's opening is the slot at which its path opens, or 0 if that's open already.
-pub spec fn opening_of(
+spec fn opening_of(
   wiring: Wiring,
   candidates: [ControllerId],
   folded: Set<ControllerId>,

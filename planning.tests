@@ -1,3 +1,4 @@
+import ./boards { Board }
 import ./cascade { Tree }
 import ./helpers { chain, child, input, mouse, numbered, plus, root, tree_of, write }
 

@@ -85,25 +85,17 @@ proof fn trial_is_right_until(
 }
 
 // Once each masked line on a path has had its slot, every line on it has reached its opening.
-pub proof fn path_has_opened(
-  wiring: Wiring,
-  candidates: [ControllerId],
-  folded: Set<ControllerId>,
-  input: Input,
-  slot: Int,
-) {
+pub proof fn path_has_opened(wiring: Wiring, folds: Folds, input: Input, slot: Int) {
   require slot >= 0,
     every hop in wiring.path_from(input) {
-      if is_masked(wiring.snapshots, hop) {
-        clearing_slot_of(candidates, folded, hop.controller) <= slot
-      }
+      if is_masked(wiring.snapshots, hop) { folds.clearing_slot(hop.controller) <= slot }
     }
 
   decreases rank(wiring.order, input.controller)
-  claim every hop in wiring.path_from(input) { opening_of(wiring, candidates, folded, hop) <= slot }
+  claim every hop in wiring.path_from(input) { folds.opening(wiring, hop) <= slot }
 
   if wiring.snapshots.get(input.controller)?.parent is some(link) {
     ordering.parent_ranks_lower(wiring.snapshots, wiring.order, input.controller)
-    path_has_opened(wiring, candidates, folded, link, slot)
+    path_has_opened(wiring, folds, link, slot)
   }
 }
