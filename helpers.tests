@@ -44,9 +44,18 @@ pub fn chain(masks: [u32], base_step: u32 = 8, fed_line: Line = 2) -> Board {
 // Adds a controller to a numbered board, with the next id.
 pub fn plus(board: Board, snapshot: Snapshot) -> Board { numbered(board.values() + [snapshot]) }
 
+// Controllers 1 and 2 feed lines 2 and 3 of controller 0.
+pub fn fork(masks: [u32; 3]) -> Board {
+  plus(chain(masks[..2]), child(0, 3, masks[2], 0x30, lines: 8))
+}
+
 // Lists all of the board's controllers in its own order, unless the ids are given.
 pub fn tree_of(board: Board, ids: [ControllerId]? = none) -> Tree {
   cascade.build(ids else board.keys(), id => board.get(id))
+}
+
+pub fn live_count(tree: Tree) -> Int {
+  tree.routes().count(route => route.outcome is not :masked(_))
 }
 
 pub port Bus {
