@@ -1,6 +1,7 @@
 // What a plan does to the sources and the clashes, and what can follow it.
 import ./cascade { Tree }
 import ./helpers { chain, child, input, live_count, mouse, plus, root, tree_of, write }
+import ./models/plans { board_after }
 
 fn answer_alike(a: Tree, b: Tree) -> Bool {
   a.routes() == b.routes() and a.clashes.entry_list() == b.clashes.entry_list()
@@ -110,13 +111,10 @@ test "turning off one of two sources that clash delivers the other" {
 // Finishing and undoing a plan
 
 test "a plan that was stopped partway is finished by planning again with the same lists" {
-  var board = chain([0x04, 0x04, 0x10])
-  for made in tree_of(board).plan([input(2, 4)], [input(0, 0)]).writes[..2] {
-    board[made.controller].mask = made.after
-  }
-
-  expect board == chain([0x01, 0xff, 0x10])
-  expect tree_of(board).plan([input(2, 4)], [input(0, 0)]).writes
+  board = chain([0x04, 0x04, 0x10])
+  stopped = board_after(board, tree_of(board).plan([input(2, 4)], [input(0, 0)]).writes[..2])
+  expect stopped == chain([0x01, 0xff, 0x10])
+  expect tree_of(stopped).plan([input(2, 4)], [input(0, 0)]).writes
     == [write(2, 0x10, 0xef), write(1, 0xff, 0xfb)]
 }
 
