@@ -1,5 +1,12 @@
 // The harms that must never happen, stated from a caller's side. Each function makes the calls that
 // a user would, and its claims read the caller's own snapshots. Users can't import this file.
+//
+// Some claims here spell out a rule that others state through a term of boards.stet or faults.stet.
+// That's on purpose: a slip in such a term could match a slip in the code, and these would catch
+// it.
+
+part proofs/proved
+
 import ./boards { Board }
 import ./cascade { ControllerId, Input, Plan, Problem, Refusal, Route, Snapshot, Tree, Vector }
 import ./faults
@@ -20,12 +27,16 @@ pub fn build_from(ids: [ControllerId], board: Board) -> Tree fails Problem {
   // Sound wiring is never rejected, and nothing else is accepted.
   claim succeeds == faults.is_sound(ids, board)
 
-  // A loop is reported as one, whatever else is wrong.
+  // A loop never gets into a tree, and is reported as one whatever else is wrong. This spells out
+  // is_listed_loop.
   claim every chain: List<ControllerId> {
-    if faults.is_listed_loop(ids, board, chain) { fails :parent_loop(_) }
+    if boards.is_loop(board, chain) and (every id in chain { ids.has(id) }) {
+      fails :parent_loop(_)
+    }
   }
 
-  // A controller is never blamed for a snapshot that it has.
+  // The next three spell out parts of is_first_fault. A controller is never blamed for a snapshot
+  // that it has.
   claim if fails :no_snapshot(id) { ids.has(id) and not board.has(id) }
 
   // Nobody is sent to look for a loop that isn't there.
@@ -34,11 +45,6 @@ pub fn build_from(ids: [ControllerId], board: Board) -> Tree fails Problem {
   // Nor are they told to check the same controller twice.
   claim if fails :parent_loop(chain) {
     every i, id in chain { not chain[..i].has(id) }
-  }
-
-  // A loop never gets into a tree.
-  claim every chain: List<ControllerId> {
-    if boards.is_loop(board, chain) and (every id in chain { ids.has(id) }) { fails }
   }
 
   look_up(ids, board)
@@ -110,22 +116,6 @@ pub fn build_over_bus(ids: [ControllerId], board: ProofOnly<Board>) -> Tree fail
   read_bus(ids, board)
 }
 
-// Nobody is told that an interrupt arrives when a mask on its way would stop it.
-pub fn route_from(ids: [ControllerId], board: Board, source: Input) -> Route? {
-  claim if succeeds and result is some(route) and vector_of(route) is not none {
-    route.path.first() == source and every i, hop in route.path {
-      board.get(hop.controller) is some(snapshot)
-        and (snapshot.mask & (u32(1) << hop.line)) == 0
-        and snapshot.parent == route.path.get(i + 1)
-    }
-  }
-
-  tree = look_up(ids, board)
-  route = try tree.route(source)
-  proof if tree.is_built_from(ids, board) { route_follows_board(tree, ids, board, route) }
-  route
-}
-
 // These hold however the snapshots were fetched, since each kind of lookup gives is_built_from.
 pub proof fn answers_follow_board(tree: Tree, ids: [ControllerId], board: Board, source: Input) {
   require tree.is_built_from(ids, board)
@@ -138,9 +128,11 @@ pub proof fn answers_follow_board(tree: Tree, ids: [ControllerId], board: Board,
       and every id in ids { board.get(id)?.parent != source })
   claim tree.sources().has(source) == (tree.route(source) is not none)
 
-  // Nobody is sent along a wire that isn't there.
+  // Nobody is sent along a wire that isn't there. This and the next claim spell out is_path.
   claim if tree.route(source) is some(route) {
-    route.path.first() == source and boards.is_path(board, route.path)
+    route.path.first() == source and every i, hop in route.path {
+      board.get(hop.controller) is some(snapshot) and snapshot.parent == route.path.get(i + 1)
+    }
   }
 
   // Nor to a line that its controller doesn't have, whether by a path or by a clash.
@@ -158,7 +150,8 @@ pub proof fn answers_follow_board(tree: Tree, ids: [ControllerId], board: Board,
       and route.path[at] == blocker
   }
 
-  // A handler is never installed for an interrupt that can't arrive, or at the wrong vector.
+  // Nobody is told that an interrupt arrives when a mask on its way would stop it, or is given the
+  // wrong vector.
   claim if tree.route(source) is some(route) and vector_of(route) is some(vector) {
     board.get(source.controller) is some(own)
       and vector == own.vector_base + source.line
@@ -168,37 +161,12 @@ pub proof fn answers_follow_board(tree: Tree, ids: [ControllerId], board: Board,
   if tree.route(source) is some(route) { route_follows_board(tree, ids, board, route) }
 }
 
-proof fn route_follows_board(tree: Tree, ids: [ControllerId], board: Board, route: Route) {
-  require tree.is_built_from(ids, board), tree.is_right(route)
-  claim route.path.first() == route.source
-  claim boards.is_path(board, route.path)
-  claim if vector_of(route) is not none {
-    every hop in route.path { is_bit_clear(board, hop) }
-  }
-
-  claim if route.outcome is :masked(blocker) {
-    route.path.find_where(hop => not is_bit_clear(board, hop)) is some(at)
-      and route.path[at] == blocker
-  }
-
-  prove every hop in route.path { ids.has(hop.controller) }
-  prove every hop in route.path {
-    is_bit_clear(board, hop) == not boards.is_masked(board, hop)
-  } by {
-    clear_means_not_masked(board, hop)
-  }
-}
-
-proof fn clear_means_not_masked(board: Board, hop: Input) {
-  claim if board.has(hop.controller) {
-    is_bit_clear(board, hop) == not boards.is_masked(board, hop)
-  }
-}
-
+// This spells out has_line.
 spec fn is_real(board: Board, input: Input) -> Bool {
   board.get(input.controller) is some(snapshot) and 0 <= input.line < snapshot.line_count
 }
 
+// This spells out the opposite of is_masked, with other arithmetic.
 spec fn is_bit_clear(board: Board, hop: Input) -> Bool {
   board.get(hop.controller) is some(snapshot) and (snapshot.mask & (u32(1) << hop.line)) == 0
 }
