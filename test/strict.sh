@@ -20,27 +20,25 @@ release() {
   stet release
 }
 
-# Prints the nth block of Stet in README.md.
+# Prints README.md's first block in the given language.
 readme_block() {
-  awk -v n="$1" '/^```/ { on = $0 == "```stet" && ++seen == n; next } on' "$package/README.md"
+  awk -v fence="\`\`\`$1" '/^```/ { on = $0 == fence && !seen++; next } on' "$package/README.md"
 }
 
-expect_readme_plan() {
-  output=$(out/main)
-  [ "$(echo "$output" | tail -n 2)" = '1: 0x00 to 0xffffffef
-0: 0x04 to 0x00' ] && return
-  printf "This should end with the README's two writes:\n%s\n" "$output"
+expect_readme_output() {
+  out/main > ../printed.txt
+  readme_block text | diff - ../printed.txt && return
+  echo "The README's example should print what the README shows."
   exit 1
 }
 
-# The README's first example, with its plan put before main's closing brace.
-{ readme_block 1 | sed '$d'; readme_block 2 | sed 's/^/  /'; echo '}'; } > ../readme.stet
+readme_block stet > ../readme.stet
 release ../readme.stet 'must not panic'
-expect_readme_plan
+expect_readme_output
 release ../readme.stet 'must terminate'
-expect_readme_plan
+expect_readme_output
 release ../readme.stet 'must not panic' 'must terminate'
-expect_readme_plan
+expect_readme_output
 
 # A release only proves the code that its program reaches. So this one makes every public call and
 # prints every public type, with both kinds of lookup. A new call belongs here too.
