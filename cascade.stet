@@ -111,6 +111,7 @@ pub fn build<E>(ids: [ControllerId], fetch: readonly fn(ControllerId) -> Snapsho
     fail problem
   }
 
+  // Soundness carries over from the fetched snapshots to the board, as a fault does.
   prove every board: Board {
     if answers_match(board) { faults.is_sound(ids, board) }
   } by {

@@ -54,23 +54,13 @@ pub fn Change.new(
   var to_set = bystander_gates(before, was_live, to_clear)
   to_set.extend(turn_off.filter(source => was_live.has(source)))
 
-  prove every source in turn_off {
-    if before.has_open_path(source) { to_set.has(source) }
-  }
-
   prove every input: Input {
     if is_bystander(before, to_clear, input) { to_set.has(gate_of(before, to_clear, input)) }
-  }
-
-  prove every line in to_set {
-    turn_off.has(line) or is_harmless_gate(before, to_clear, line)
   }
 
   halfway = before.with_bits(to_set, true)
   after = halfway.with_bits(to_clear, false)
   change = Change { turn_on, turn_off, to_set, to_clear, before, was_live, halfway, after }
-  prove change.before.changes_to(change.halfway, change.to_set, true)
-  prove can_plan(change.before, change.turn_on, change.turn_off)
   prove every input: Input {
     change.after.is_live(input) == should_be_live(before, turn_on, turn_off, input)
   } by {

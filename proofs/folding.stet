@@ -95,7 +95,6 @@ pub proof fn path_has_opened(wiring: Wiring, folds: Folds, input: Input, slot: I
   claim every hop in wiring.path_from(input) { folds.opening(wiring, hop) <= slot }
 
   if wiring.snapshots.get(input.controller)?.parent is some(link) {
-    ordering.parent_ranks_lower(wiring.snapshots, wiring.order, input.controller)
     path_has_opened(wiring, folds, link, slot)
   }
 }

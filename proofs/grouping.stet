@@ -58,19 +58,15 @@ proof fn stop_is_stage(change: Change, folds: Folds, groups: Groups, count: Int)
   Groups { setting, before_folds, folded, after_folds, clearing } = groups
   groups_produce(change, folds, groups)
   if count <= setting.size {
-    prove made == setting[..count]
     prove every id: ControllerId {
       word = replay.mask_after(first, made, id)
       word == first.get(id)?.mask or word == before_folds.get(id)?.mask
     } by {
       replay.partway(first, setting, before_folds, count, id)
     }
-
-    prove is_still_setting(change, made)
   } else if count <= setting.size + folded.size {
     done = count - setting.size
     slot = folds.slot(folded[done - 1].controller)
-    prove made == setting + folded[..done]
     prove every id: ControllerId {
       replay.mask_after(first, made, id)
         == if folds.slot(id) <= slot {
@@ -85,7 +81,6 @@ proof fn stop_is_stage(change: Change, folds: Folds, groups: Groups, count: Int)
     prove is_at_slot(change, folds, made, slot)
   } else {
     done = count - setting.size - folded.size
-    prove made == setting + folded + clearing[..done]
     prove every id: ControllerId {
       word = replay.mask_after(first, made, id)
       word == after_folds.get(id)?.mask or word == last.get(id)?.mask

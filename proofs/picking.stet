@@ -77,6 +77,8 @@ proof fn live_after_clearing(change: Change, input: Input) {
     prove after.is_live(input) == not change.turn_off.has(input)
   } else if is_bystander(before, change.to_clear, input) {
     gate_is_harmless(before, change.to_clear, input)
+
+    // Its gate's bit is set, and isn't then cleared.
     prove is_masked(after.snapshots, gate_of(before, change.to_clear, input))
     prove not after.is_live(input)
   } else {
